@@ -32,6 +32,9 @@ pub data Signal { timer: TimerId, overrun: Overrun }
 // A handler may do I/O and wait. It's given the set, so it can change any timer, even its own.
 pub type Handler = later fn(Signal, edit TimerSet) fails error.Error
 
+// `interrupted` means that the sleep was cut short, as by a cancel or the task's deadline.
+pub type WaitEnd = pending | none_armed | interrupted
+
 pub unique type TimerSet {
   // Nothing waits on this. It's here because no two are equal.
   key: tasks.Notify,
@@ -97,6 +100,31 @@ pub fn TimerSet.deliver(edit self) -> ignorable Signal? fails error.Error uses C
   handler = copy (@handlers.get(taken.id) else panic("an armed timer has a handler"))
   handler(signal, edit self)
   signal
+}
+
+// Sleeps until a signal is pending. Other tasks get a turn even if one already is, so that a loop
+// which has fallen behind can still be canceled.
+pub fn TimerSet.wait(edit self) -> WaitEnd uses Clock, Timer {
+  loop {
+    delay = @time_to_signal() else return :none_armed
+    if Timer.sleep(delay) is not :woke { return :interrupted }
+
+    // The clock decides, and not the sleep, since it may have stalled or gone back meanwhile.
+    if @time_to_signal() == 0s { return :pending }
+  }
+}
+
+// Delivers signals as they're posted, until no timer is armed, a handler fails, or the task is
+// canceled or reaches its deadline. It can be called again afterward.
+pub fn TimerSet.run(edit self) fails error.Error uses Clock, Timer {
+  while @wait() is :pending { @deliver() }
+}
+
+// How long a program that does its own waiting can sleep before it next calls `deliver`. It's 0s if
+// a signal is pending, and none if no timer is armed.
+pub fn TimerSet.time_to_signal(edit self) -> Duration? uses Clock {
+  @read_clock()
+  @schedule.time_to_signal()
 }
 
 // Whether the timer was added to this set, and hasn't been removed.

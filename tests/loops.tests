@@ -1,0 +1,138 @@
+import clock
+import error
+import tasks
+import timers { FakeClock, Signal }
+
+// Handlers record here when they ran, by the fake clock, and with what overrun.
+port Ticks {
+  note(time: Duration, overrun: Int)
+}
+
+shared type Journal { seen: List<(Duration, Int)> = [] }
+
+Journal is Ticks {
+  fn note(edit self, time: Duration, overrun: Int) { @seen.push((time, overrun)) }
+}
+
+with timers, Ticks = Journal {}
+
+// Runs one timer of 100ms for `length` of simulated time. Its handler ends by calling `work`.
+fn run_for(length: Duration, work: fn(Signal)) {
+  start = Clock.monotonic()
+  timers.scope(set => {
+    set.add(100ms, (signal, _) => {
+      Ticks.note(clock.since(start), signal.overrun)
+      work(signal)
+    })
+
+    _ = tasks.within(length, () => set.run())
+  })
+}
+
+test "a handler's own time doesn't make its timer drift" {
+  run_for(350ms, _ => _ = tasks.sleep(30ms))
+  expect Ticks.seen == [(100ms, 0), (200ms, 0), (300ms, 0)]
+}
+
+test "a handler that's slower than its timer hears what it missed" {
+  run_for(900ms, _ => _ = tasks.sleep(250ms))
+  expect Ticks.seen == [(100ms, 0), (350ms, 1), (600ms, 2), (850ms, 1)]
+}
+
+test "a loop is silent while another task stalls the clock or runs it backward" {
+  is_backward = each(false, true)
+  _ = tasks.all(
+    () => run_for(1330ms, _ => {}),
+    () => {
+      _ = tasks.sleep(150ms)
+      if is_backward { FakeClock.run_backward() } else { FakeClock.stall() }
+
+      // Either way, the clock loses a second.
+      _ = tasks.sleep(if is_backward { 500ms } else { 1s })
+      FakeClock.resume()
+    },
+  )
+
+  expect Ticks.seen == [(100ms, 0), (200ms, 0), (300ms, 0)]
+}
+
+test "a jump forward during a sleep is reported when the loop wakes" {
+  _ = tasks.all(
+    () => run_for(350ms, _ => {}),
+    () => {
+      _ = tasks.sleep(150ms)
+      FakeClock.jump(1s)
+    },
+  )
+
+  expect Ticks.seen == [(100ms, 0), (1200ms, 10), (1300ms, 0)]
+}
+
+test "a loop that never catches up can still be canceled" {
+  _ = tasks.race(
+    () => run_for(1h, _ => FakeClock.jump(1s)),
+    () => {
+      while Ticks.seen.size < 3 and tasks.yield_now() {}
+    },
+  )
+
+  expect Ticks.seen.size >= 3
+}
+
+test "wait says why it ended" {
+  timers.scope(set => {
+    expect set.time_to_signal() is none and set.wait() == :none_armed
+    set.add(1s, (_, _) => {})
+    expect tasks.within(400ms, () => set.wait()) is :cut_short(:interrupted)
+    expect set.time_to_signal() == 600ms
+    expect set.wait() == :pending and set.time_to_signal() == 0s
+    expect set.wait() == :pending and set.deliver()?.overrun == 0
+  })
+}
+
+test "run ends when a handler fails or disarms the last timer" {
+  start = Clock.monotonic()
+  timers.scope(set => {
+    set.add(1s, (signal, own_set) => {
+      if clock.since(start) == 2s { fail error.unavailable() }
+      if clock.since(start) == 3s { own_set.rearm(signal.timer, 10s) }
+      if clock.since(start) == 23s { own_set.disarm(signal.timer) }
+    })
+
+    expect set.run() fails error.Error { status: 503, .. }
+    expect clock.since(start) == 2s
+    set.run()
+    expect clock.since(start) == 23s
+  })
+}
+
+type Millis = Int where -300 <= it <= 300
+type Fault = jump(Millis) | stall | run_backward | resume
+type Faults = List<Fault> where it.size <= 20
+
+test "whatever the clock does, a loop reports exactly the intervals that it has covered" (
+  faults: Faults,
+) {
+  simulate(only: [], () => {
+    _ = tasks.all(
+      () => run_for(2s, _ => {}),
+      () => {
+        for fault in faults {
+          _ = tasks.sleep(50ms)
+          match fault {
+            :jump(ms) => FakeClock.jump(ms * 1ms)
+            :stall => FakeClock.stall()
+            :run_backward => FakeClock.run_backward()
+            :resume => FakeClock.resume()
+          }
+        }
+      },
+    )
+  })
+
+  var reported = 0
+  for (time, overrun) in Ticks.seen {
+    reported += overrun + 1
+    expect reported == time / 100ms
+  }
+}
