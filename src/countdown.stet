@@ -1,6 +1,8 @@
 // Counts the expiries of one armed timer. Nothing happens at an expiry: they're worked out from the
 // time when someone asks, so a jump of a year costs no more than one tick.
 
+must not panic
+
 // The largest overrun that a signal reports.
 pub const max_overrun = 2_147_483_647
 
@@ -21,14 +23,25 @@ pub type Countdown {
 }
   claim @armed_at <= @counted_to
 
+  // At most one expiry falls in each microsecond, which is why the exact count can't overflow.
+  claim if @carried is some(carried) {
+    1 <= carried.expiries <= @armed_at and carried.posted_at <= @armed_at
+  }
+
 type Carried { posted_at: Time, expiries: Int }
 
 pub fn Countdown.new(now: Time, interval: Period) -> Countdown {
+  claim result.starts_at(now, interval) and result.unreported(now) == 0
+
   Countdown { armed_at: now, interval, counted_to: now }
 }
 
 // The time of the first expiry that hasn't been reported. The signal is pending from then on.
 pub fn Countdown.signal_at(self) -> Int {
+  claim every now: Time {
+    if now >= @counted_to { (result <= now) == (@unreported(now) > 0) }
+  }
+
   if @carried is some(carried) { return carried.posted_at }
   @counted_to - (@counted_to - @armed_at) % @interval + @interval
 }
@@ -36,6 +49,10 @@ pub fn Countdown.signal_at(self) -> Int {
 // Returns the pending signal's overrun, and starts the count again.
 pub fn Countdown.deliver(edit self, now: Time) -> Overrun {
   require @counted_to <= now and @signal_at() <= now
+
+  claim result == min((old self).unreported(now) - 1, 2_147_483_647)
+  claim @counted_to == now and @unreported(now) == 0 and @signal_at() > now
+  claim @armed_at == old @armed_at and @interval == old @interval
 
   overrun = min(@count_unreported(now) - 1, max_overrun)
   @counted_to = now
@@ -47,12 +64,34 @@ pub fn Countdown.deliver(edit self, now: Time) -> Overrun {
 pub fn Countdown.rearmed(self, now: Time, interval: Period) -> Countdown {
   require @counted_to <= now
 
+  claim result.starts_at(now, interval) and result.unreported(now) == @unreported(now)
+  claim if @unreported(now) > 0 { result.signal_at() == @signal_at() }
+
   if @signal_at() > now { return Countdown(now, interval) }
   carried = Carried { posted_at: @signal_at(), expiries: @count_unreported(now) }
   Countdown { armed_at: now, interval, counted_to: now, carried }
 }
 
 fn Countdown.count_unreported(self, now: Time) -> Int {
+  require @counted_to <= now
+
   fresh = (now - @armed_at) / @interval - (@counted_to - @armed_at) / @interval
   fresh + (@carried?.expiries else 0)
+}
+
+// The claims are written in these terms.
+
+// A timer expires at each whole interval after it was armed.
+pub spec fn Countdown.expiries_between(self, after: Int, through: Int) -> Int {
+  (through - @armed_at) / @interval - (after - @armed_at) / @interval
+}
+
+// The expiries since the last delivery.
+pub spec fn Countdown.unreported(self, now: Int) -> Int {
+  (if @carried is some(carried) { carried.expiries } else { 0 })
+    + @expiries_between(@counted_to, now)
+}
+
+pub spec fn Countdown.starts_at(self, now: Int, interval: Int) -> Bool {
+  @armed_at == now and @counted_to == now and @interval == interval
 }
