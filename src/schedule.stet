@@ -4,6 +4,8 @@ import sorted { SortedMap }
 
 import ./countdown { Countdown, Overrun, Period, Time }
 
+must only panic explicitly
+
 pub type Schedule {
   // The latest time that the clock has shown.
   pub readonly now: Time = 0,
@@ -12,25 +14,82 @@ pub type Schedule {
   // signal takes no work, however far the program falls behind.
   queue: SortedMap<(Int, Int), ()> = SortedMap.new(),
 }
+  claim every _, countdown in @countdowns { countdown.counted_to <= @now }
+
+  // The queue has exactly one entry for each armed timer.
+  claim @queue.is_valid()
+  claim every id, countdown in @countdowns { @queue.has((countdown.signal_at(), id)) }
+  claim every entry in @queue.entries() {
+    @countdowns.get(entry.key.1) is some(countdown) and countdown.signal_at() == entry.key.0
+  }
 
 pub data Delivery { id: Int, overrun: Overrun }
 
-pub fn Schedule.new() -> Schedule { Schedule {} }
+pub fn Schedule.new() -> Schedule {
+  claim result.now == 0 and every id: Int { not result.is_armed(id) }
+
+  Schedule {}
+}
 
 // Takes a reading of the clock. If it's behind an earlier one, time stands still.
-pub fn Schedule.advance(edit self, reading: Duration) { @now = max(@now, reading.micros()) }
+pub fn Schedule.advance(edit self, reading: Duration) {
+  claim @now == max(old @now, reading.micros()) and identical(@countdowns, old @countdowns)
+  claim every id, countdown in @countdowns {
+    @unreported(id) == (old self).unreported(id) + countdown.expiries_between(old @now, @now)
+  }
+
+  // A clock that stalls or runs backward changes nothing.
+  claim if reading.micros() <= old @now { identical(self, old self) }
+
+  @now = max(@now, reading.micros())
+}
 
 // Has a timer expire at each whole interval from now. A signal that's pending stays so.
 pub fn Schedule.arm(edit self, id: Int, interval: Period) {
+  claim @countdown(id) is some(countdown) and countdown.starts_at(@now, interval)
+  claim @unreported(id) == (old self).unreported(id)
+  claim @posted_at(id) == (old self).posted_at(id)
+  claim @differs_only_at(old self, id)
+
   countdown = @remove(id)?.rearmed(@now, interval) else Countdown(@now, interval)
   @insert(id, countdown)
 }
 
 // Stops a timer, and withdraws its signal.
-pub fn Schedule.disarm(edit self, id: Int) { _ = @remove(id) }
+pub fn Schedule.disarm(edit self, id: Int) {
+  claim not @is_armed(id) and not @is_pending(id) and @unreported(id) == 0
+  claim @differs_only_at(old self, id)
+
+  _ = @remove(id)
+}
 
 // Takes the signal that was posted first, if any is pending. A tie goes to the lower id.
 pub fn Schedule.take_signal(edit self) -> Delivery? {
+  claim if result is none {
+    identical(self, old self) and every id: Int { @unreported(id) == 0 }
+  }
+
+  claim if result is some(signal) {
+    signal.overrun == min((old self).unreported(signal.id) - 1, 2_147_483_647)
+      and @unreported(signal.id) == 0
+      and @differs_only_at(old self, signal.id)
+  }
+
+  // The timer's later expiries don't move.
+  claim if result is some(signal) {
+    (old self).countdown(signal.id) is some(before)
+      and @countdown(signal.id) is some(after)
+      and after.armed_at == before.armed_at
+      and after.interval == before.interval
+  }
+
+  // No signal that's pending was posted earlier.
+  claim if result is some(signal) {
+    (old self).posted_at(signal.id) is some(taken) and every id: Int {
+      if (old self).posted_at(id) is some(other) { (taken, signal.id) <= (other, id) }
+    }
+  }
+
   (signal_at, id) = (try @queue.first()).key
   if signal_at > @now { return none }
 
@@ -43,6 +102,8 @@ pub fn Schedule.take_signal(edit self) -> Delivery? {
 pub fn Schedule.is_armed(self, id: Int) -> Bool { @countdowns.has(id) }
 
 pub fn Schedule.is_pending(self, id: Int) -> Bool {
+  claim result == (@unreported(id) > 0)
+
   @countdowns.get(id) is some(countdown) and countdown.signal_at() <= @now
 }
 
@@ -53,6 +114,8 @@ pub fn Schedule.time_to_signal(self) -> Duration? {
 }
 
 fn Schedule.insert(edit self, id: Int, countdown: Countdown) {
+  proved require not @is_armed(id) and countdown.counted_to <= @now
+
   @countdowns[id] = countdown
   _ = @queue.put((countdown.signal_at(), id), ())
 }
@@ -61,4 +124,24 @@ fn Schedule.remove(edit self, id: Int) -> Countdown? {
   countdown = try @countdowns.swap_remove(id)
   _ = @queue.remove((countdown.signal_at(), id))
   countdown
+}
+
+// The claims are written in these terms.
+
+pub spec fn Schedule.countdown(self, id: Int) -> Countdown? { @countdowns.get(id) }
+
+// A timer's expiries since its last delivery.
+pub spec fn Schedule.unreported(self, id: Int) -> Int {
+  if @countdown(id) is some(countdown) { countdown.unreported(@now) } else { 0 }
+}
+
+// When a timer's signal was posted, or none if it isn't pending.
+pub spec fn Schedule.posted_at(self, id: Int) -> Int? {
+  if @countdown(id) is some(countdown) and @is_pending(id) { countdown.signal_at() } else { none }
+}
+
+pub spec fn Schedule.differs_only_at(self, before: Schedule, id: Int) -> Bool {
+  @now == before.now and every other: Int {
+    other == id or identical(@countdown(other), before.countdown(other))
+  }
 }
