@@ -6,6 +6,8 @@
 
 pub module
 
+must only panic explicitly
+
 import error
 import runs
 import tasks
