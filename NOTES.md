@@ -14,3 +14,14 @@
 5. A timer is never early and never drifts: it expires at whole intervals from when it was armed, however late I take its signals.
 6. A fast timer can't starve a slow one: signals come in the order that they were posted.
 7. A signal runs its own timer's handler, once.
+
+## Other rules
+- Signals that were posted at the same instant come in the order that their timers were added.
+- An expiry at exactly the time of a call has already happened.
+- Expiries beyond the cap are dropped, and not left for the next signal.
+- A signal is taken before its handler runs. So expiries during the handler go to the next signal, and a signal whose handler fails isn't delivered again.
+- A signal that was pending when the clock was last read stays pending if the clock then goes back. A time that the clock showed only between two readings doesn't count.
+- If the clock jumps forward while `wait` is asleep, that's noticed when the sleep ends.
+- `wait` lets other tasks run and notices a cancel even when a signal is already pending. `deliver` alone does neither.
+- A `TimerId` is never reused, and means nothing to another set.
+- The fake clock can go back 100 years. Beyond that, `Clock.monotonic_micros` would be negative, which panics.

@@ -1,3 +1,80 @@
 # timers
 
-Repeating timers that post signals into a pending queue, and report how many ticks were missed while the program was busy.
+Repeating timers for programs that poll sensors or redraw gauges. A timer that expires posts a signal into a pending queue, and its handler runs when your program takes the signal. If the timer expires again first, no second signal is queued. The extra expiries are reported once, as the signal's `overrun`, which stops at 2,147,483,647 (`max_overrun`).
+
+Add it with `stet add PATH/TO/timers acme/timers`, and below its entry in package.stet, write `may use Clock, Timer, tasks`.
+
+```stet
+import acme/timers
+
+fn main() {
+  timers.scope(set => {
+    sensor = set.add(100ms, (signal, _) => {
+      Console.print("polling, after missing {signal.overrun}")
+      _ = Timer.sleep(250ms)  // This work takes longer than the interval.
+    })
+
+    // A handler is given the set, so it can change any timer.
+    set.add(650ms, (signal, own_set) => {
+      own_set.disarm(sensor)
+      own_set.disarm(signal.timer)
+    })
+
+    set.run()  // This returns once no timer is armed.
+  })
+}
+```
+
+demo/main.stet is a longer example, whose handlers share state.
+
+| Call | What it does |
+|-|-|
+| `timers.scope(set => …)` | Makes a `TimerSet` that lasts for the call. Handlers use the providers that surround it. |
+| `set.add(interval, handler)` | Adds an armed timer, and returns its `TimerId`. |
+| `set.rearm(timer, interval)` | Restarts a timer from now, armed or not. A pending signal stays, with its overruns. |
+| `set.disarm(timer)` | Stops a timer, and withdraws its pending signal. |
+| `set.remove(timer)` | Disarms a timer for good, and frees its handler. |
+| `set.deliver()` | Runs the handler of the oldest pending signal, and returns the signal, or none if there isn't one. |
+| `set.wait()` | Sleeps, and returns `:pending`, `:none_armed` or, on a cancel or a deadline, `:interrupted`. |
+| `set.run()` | Waits and delivers until no timer is armed, a handler fails or the wait is interrupted. |
+| `set.time_to_signal()` | Says how long you can sleep, if you do your own waiting. |
+| `set.has(timer)`, `is_armed`, `is_pending` | Say what state a timer is in. |
+
+- Time comes from `Clock.monotonic`, so setting the date doesn't affect a timer.
+- An interval has to be above zero, and `rearm`, `disarm` and `remove` need a timer that the set has. Anything else panics, so check outside input with `timers.Interval.of` or `set.has`.
+- A handler may do I/O and wait. It may fail with an `error.Error`, as in `io.read(path) catch e { fail e.error() }`. That passes out of `deliver` or `run`, and you can call them again.
+- One task owns a set. Its loop and its handlers can change timers at any time, and other tasks have to send it a message.
+- Adding a timer or delivering a signal takes about a microsecond with a million timers, however many ticks were missed.
+
+## Testing your loop
+
+A test that says `with timers` gets a fake `Clock`, which it steers with `FakeClock.jump(by)` (back, if `by` is negative), `stall()`, `run_backward()` and `resume()`. Sleeps and deadlines keep to the test's simulated time whatever that clock shows.
+
+```stet
+import tasks
+import acme/timers { FakeClock }
+
+test "a jump is one signal, and going back is none" with timers {
+  timers.scope(set => {
+    set.add(100ms, (_, _) => {})
+    FakeClock.jump(550ms)
+    expect set.deliver()?.overrun == 4
+
+    FakeClock.run_backward()
+    expect tasks.within(10s, () => set.wait()) is :cut_short(:interrupted)
+    expect set.deliver() is none
+  })
+}
+```
+
+## What's proved
+
+These are proved of the schedule behind a `TimerSet` (src/ and proved.stet), for any timers and any readings of the clock.
+- A timer has at most one pending signal, and has one exactly when it has expired since its last delivery or disarming.
+- A signal's overrun is those expiries minus one, up to the cap, and taking the signal resets the count. Rearming keeps the count.
+- A timer expires at whole intervals from when it was armed, however late its signals are taken.
+- Disarming withdraws the signal, and the timer gives no other until it's rearmed.
+- Nothing expires until the clock passes the latest time that it has shown.
+- If any signal is pending, the one that's taken is the oldest, and the other timers are left as they were.
+
+The rest is only tested: that a `TimerSet` reads the clock when it should and runs the right handler once, `wait`, `run`, `time_to_signal` and the fake clock. The schedule is also compared with a model that counts every tick.
