@@ -90,6 +90,26 @@ test "wait says why it ended" {
   })
 }
 
+test "wait announces nothing while the clock stalls or runs backward" {
+  timers.scope(set => {
+    timer = set.add(1s, (_, _) => {})
+    if each(false, true) { FakeClock.run_backward() } else { FakeClock.stall() }
+    expect tasks.within(10s, () => set.wait()) is :cut_short(:interrupted)
+    expect not set.is_pending(timer)
+  })
+}
+
+test "wait sleeps again until the clock has made up the time that it lost" {
+  lost = each(1us, 400ms, 1s, 2500ms)
+  timers.scope(set => {
+    start = Clock.monotonic()
+    timer = set.add(1s, (_, _) => {})
+    FakeClock.jump(-lost)
+    expect set.wait() == :pending and set.is_pending(timer)
+    expect 1s <= clock.since(start) < 2s
+  })
+}
+
 test "run ends when a handler fails or disarms the last timer" {
   start = Clock.monotonic()
   timers.scope(set => {
