@@ -1,5 +1,7 @@
-fn Schedule.drain(edit self) -> List<(Int, Overrun)> {
-  var signals = List<(Int, Overrun)>()
+import ./model { Id, Model, Shift, ShortPeriod }
+
+fn Schedule.drain(edit self) -> List<(Int, Int)> {
+  var signals = List<(Int, Int)>()
   while @take_signal() is some(signal) { signals.push((signal.id, signal.overrun)) }
   signals
 }
@@ -52,47 +54,22 @@ test "a clock that goes back and recovers causes no expiry" {
   expect schedule.drain() == [(0, 0), (1, 0)]
 }
 
-// The model follows the spec's words. It visits every microsecond, and keeps a real queue.
-type Model { now: Int = 0, armed: Map<Int, ModelTimer> = Map(), pending: List<Delivery> = [] }
-data ModelTimer { interval: Int, left: Int }
-
-fn Model.advance(edit self, reading: Int) {
-  while @now < reading {
-    @now += 1
-    for id in @armed.keys().sorted() {
-      edit timer = @armed[id]
-      timer.left -= 1
-      if timer.left > 0 { continue }
-      timer.left = timer.interval
-      match @pending.find_where(signal => signal.id == id) {
-        some(at) => @pending[at].overrun += 1
-        none => @pending.push(Delivery { id, overrun: 0 })
-      }
-    }
-  }
-}
-
-// The ranges are small so that steps often name the same timer, and expiries often tie.
-type Id = Int where 0 <= it < 3
-type ShortPeriod = Int where 1 <= it <= 6
-type Shift = Int where -8 <= it <= 16
 type Step = arm(Id, ShortPeriod) | disarm(Id) | move_clock(Shift) | take_signal
 
 test "a schedule agrees with a model that counts every tick" (
   first_intervals: [ShortPeriod; 3],
   steps: List<Step>,
 ) {
-  var schedule = Schedule(), model = Model {}, reading = 0
+  var schedule = Schedule(), model = Model(), reading = 0
   for step in List.filled_by(3, id => Step.arm(id, first_intervals[id])) + steps {
     match step {
       :arm(id, interval) => {
         schedule.arm(id, interval)
-        model.armed[id] = ModelTimer { interval, left: interval }
+        model.arm(id, interval)
       }
       :disarm(id) => {
         schedule.disarm(id)
-        _ = model.armed.swap_remove(id)
-        model.pending.retain(signal => signal.id != id)
+        model.disarm(id)
       }
       :move_clock(shift) => {
         reading += shift
@@ -100,19 +77,18 @@ test "a schedule agrees with a model that counts every tick" (
         model.advance(reading)
       }
       :take_signal => {
-        expect schedule.take_signal() == model.pending.first()
-        if not model.pending.is_empty() { _ = model.pending.remove(0) }
+        taken = schedule.take_signal()
+        expect taken.map(signal => (signal.id, signal.overrun)) == model.take_signal()
       }
     }
 
     for id in 0..3 {
-      expect schedule.is_armed(id) == model.armed.has(id)
-      expect schedule.is_pending(id) == model.pending.any(signal => signal.id == id)
+      expect schedule.is_armed(id) == model.is_armed(id)
+      expect schedule.is_pending(id) == model.is_pending(id)
     }
 
-    next_expiry = model.armed.map((_, timer) => timer.left * 1us).min()
-    expect schedule.time_to_signal() == if model.pending.is_empty() { next_expiry } else { 0s }
+    expect schedule.time_to_signal() == model.time_to_signal()
   }
 
-  expect schedule.drain() == model.pending.map(signal => (signal.id, signal.overrun))
+  expect schedule.drain() == model.pending
 }
