@@ -1,8 +1,8 @@
-// A model of the timers that follows the spec's words. It visits every microsecond, and keeps a
+// A model of the timers that follows the spec's words. It visits every tick, and keeps a
 // real queue.
 
 pub type Model {
-  now: Int = 0,
+  pub readonly now: Int = 0,
   armed: Map<Int, ModelTimer> = Map(),
   // Each pending signal's id and overrun, oldest first.
   pub readonly pending: List<(Int, Int)> = [],
@@ -45,8 +45,8 @@ pub fn Model.is_armed(self, id: Int) -> Bool { @armed.has(id) }
 
 pub fn Model.is_pending(self, id: Int) -> Bool { @pending.any(signal => signal.0 == id) }
 
-pub fn Model.time_to_signal(self) -> Duration? {
-  if @pending.is_empty() { @armed.map((_, timer) => timer.left * 1us).min() } else { 0s }
+pub fn Model.ticks_to_signal(self) -> Int? {
+  if @pending.is_empty() { @armed.map((_, timer) => timer.left).min() } else { 0 }
 }
 
 // The ranges are small so that steps often name the same timer, and expiries often tie.

@@ -87,7 +87,7 @@ test "a schedule agrees with a model that counts every tick" (
       expect schedule.is_pending(id) == model.is_pending(id)
     }
 
-    expect schedule.time_to_signal() == model.time_to_signal()
+    expect schedule.time_to_signal() == model.ticks_to_signal().map(ticks => ticks * 1us)
   }
 
   expect schedule.drain() == model.pending
