@@ -1,0 +1,55 @@
+#!/bin/sh
+# Follows README.md as a user would: adds the package to a new program, grants what it says to, and
+# runs its two examples.
+set -eu
+
+package=$PWD
+work=$(mktemp -d)
+trap 'rm -rf "$work"' EXIT
+
+# Prints the nth block of Stet code.
+example() {
+  awk -v n="$1" '/^```/ { inside = ($0 == "```stet" && ++seen == n); next } inside' \
+    "$package/README.md"
+}
+
+complain() {
+  echo "$1" >&2
+  exit 1
+}
+
+[ "$(grep -c '^```stet$' README.md)" = 2 ] || complain "This script expects two examples."
+grant=$(sed -n 's/.*write `\(may use [^`]*\)`.*/\1/p' README.md)
+
+stet new "$work/app" tool empty
+cd "$work/app"
+stet add "$package" acme/timers
+echo "  $grant" >> package.stet
+example 1 > src/main.stet
+example 2 > src/loop.tests
+
+# In simulated time, the first example's output is exact.
+cat > src/main.tests <<'EOF'
+import system { FakeLog, FakeStdout }
+
+test "the sensor is polled three times" {
+  var stdout = FakeStdout.new()
+  code = with Console = edit stdout, Log = FakeLog.new() { main() }
+  expect code == 0
+  expect stdout.out.utf8_lossy().lines() == [
+    "polling, after missing 0",
+    "polling, after missing 1",
+    "polling, after missing 2",
+  ]
+}
+EOF
+
+stet test > "$work/tested" 2>&1 || complain "$(cat "$work/tested")"
+grep -q ' 2 tests passed' "$work/tested" || complain "A test didn't run: $(cat "$work/tested")"
+
+# On the real clock, the counts depend on the machine's load.
+stet run > "$work/printed"
+[ -s "$work/printed" ] || complain "The first example printed nothing."
+if grep -v '^polling, after missing [0-9][0-9]*$' "$work/printed"; then
+  complain "The first example printed something else."
+fi
