@@ -38,7 +38,7 @@ pub fn Countdown.new(now: Time, interval: Period) -> Countdown {
 
 // The time of the first expiry that hasn't been reported. The signal is pending from then on.
 pub fn Countdown.signal_at(self) -> Int {
-  claim every now: Time {
+  claim every now: Int {
     if now >= @counted_to { (result <= now) == (@unreported(now) > 0) }
   }
 

@@ -109,6 +109,19 @@ pub fn Schedule.is_pending(self, id: Int) -> Bool {
 
 // How much further time has to advance until a signal is pending, or none if no timer is armed.
 pub fn Schedule.time_to_signal(self) -> Duration? {
+  claim (result is none) == every id: Int { not @is_armed(id) }
+
+  // A signal is pending after that long, and none is any sooner.
+  claim if result is some(delay) {
+    delay >= 0s and any id: Int { @unreported_at(id, @now + delay.micros()) > 0 }
+  }
+
+  claim if result is some(delay) {
+    every time in @now..@now + delay.micros() {
+      every id: Int { @unreported_at(id, time) == 0 }
+    }
+  }
+
   (signal_at, _) = (try @queue.first()).key
   max(signal_at - @now, 0) * 1us
 }
@@ -131,8 +144,11 @@ fn Schedule.remove(edit self, id: Int) -> Countdown? {
 pub spec fn Schedule.countdown(self, id: Int) -> Countdown? { @countdowns.get(id) }
 
 // A timer's expiries since its last delivery.
-pub spec fn Schedule.unreported(self, id: Int) -> Int {
-  if @countdown(id) is some(countdown) { countdown.unreported(@now) } else { 0 }
+pub spec fn Schedule.unreported(self, id: Int) -> Int { @unreported_at(id, @now) }
+
+// What that will be at a later time, if nothing else changes.
+pub spec fn Schedule.unreported_at(self, id: Int, time: Int) -> Int {
+  if @countdown(id) is some(countdown) { countdown.unreported(time) } else { 0 }
 }
 
 // When a timer's signal was posted, or none if it isn't pending.
