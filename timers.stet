@@ -12,7 +12,7 @@ import error
 import runs
 import tasks
 
-import ./src/countdown
+import ./src/countdown { Countdown }
 import ./src/schedule { Schedule }
 
 // The largest overrun that a signal reports. Any more expiries than that are dropped.
@@ -45,6 +45,11 @@ pub unique type TimerSet {
   handlers: Map<Int, Handler> = Map(),
   next_number: Int = 0,
 }
+  // Every armed timer has a handler.
+  claim every number: Int {
+    if @schedule.is_armed(number) { @handlers.has(number) }
+  }
+  claim every number, _ in @handlers { number < @next_number }
 
 // Calls `body` with an empty set of timers, which lasts until it returns. Handlers use the
 // providers that surround this call.
@@ -59,6 +64,11 @@ pub fn scope<R: Owned, E>(body: scope fn(edit TimerSet) -> R fails E) -> R fails
 // Adds an armed timer, which first expires one interval from now.
 pub fn TimerSet.add(edit self, interval: Interval, take handler: Handler) -> ignorable TimerId
     uses Clock {
+  claim @has_read_clock(old self) and @starts_now(result, interval) and @unreported(result) == 0
+  claim @has(result) and identical(@handler(result), handler)
+  claim not (old self).has_issued(result) and @has_issued(result)
+  claim @differs_only_at(old self, result)
+
   timer = TimerId { set_key: @key, number: @next_number }
   @next_number += 1
   @handlers[timer.number] = handler
@@ -71,6 +81,11 @@ pub fn TimerSet.add(edit self, interval: Interval, take handler: Handler) -> ign
 pub fn TimerSet.rearm(edit self, timer: TimerId, interval: Interval) uses Clock {
   require @has(timer)
 
+  claim @has_read_clock(old self) and @starts_now(timer, interval)
+  claim @unreported(timer) == (old self).unreported_at(timer, @now())
+  claim @posted_by(timer, @now()) == (old self).posted_by(timer, @now())
+  claim @differs_only_at(old self, timer) and @keeps_handler(old self, timer)
+
   @read_clock()
   @schedule.arm(timer.number, interval.micros())
 }
@@ -79,12 +94,19 @@ pub fn TimerSet.rearm(edit self, timer: TimerId, interval: Interval) uses Clock 
 pub fn TimerSet.disarm(edit self, timer: TimerId) {
   require @has(timer)
 
+  claim not @is_armed(timer) and every time: Int { @unreported_at(timer, time) == 0 }
+  claim @differs_only_at(old self, timer) and @keeps_handler(old self, timer)
+  claim @now() == (old self).now()
+
   @schedule.disarm(timer.number)
 }
 
 // Disarms a timer for good, and frees its handler.
 pub fn TimerSet.remove(edit self, timer: TimerId) {
   require @has(timer)
+
+  claim not @has(timer) and @has_issued(timer)
+  claim @differs_only_at(old self, timer) and @now() == (old self).now()
 
   @disarm(timer)
   _ = @handlers.swap_remove(timer.number)
@@ -139,8 +161,75 @@ pub fn TimerSet.is_armed(self, timer: TimerId) -> Bool {
 }
 
 pub fn TimerSet.is_pending(edit self, timer: TimerId) -> Bool uses Clock {
+  claim @has_read_clock(old self) and @keeps_timers(old self)
+  claim result == (@unreported(timer) > 0)
+
   @read_clock()
   @has(timer) and @schedule.is_pending(timer.number)
 }
 
 fn TimerSet.read_clock(edit self) { @schedule.advance(Clock.monotonic() - @started_at) }
+
+// The claims are written in these terms. Times are in microseconds from when the set was made.
+
+// The latest time that the clock has shown.
+internal spec fn TimerSet.now(self) -> Int { @schedule.now }
+
+// The time is now a new reading of the monotonic clock, unless that's behind an earlier one.
+internal spec fn TimerSet.has_read_clock(self, before: TimerSet) -> Bool {
+  any Clock.monotonic() returned reading { @now() == before.time_after(reading) }
+}
+
+internal spec fn TimerSet.time_after(self, reading: MonotonicTime) -> Int {
+  max(@now(), (reading - @started_at).micros())
+}
+
+// Whether `add` has returned this id, even if the timer has since been removed.
+internal spec fn TimerSet.has_issued(self, timer: TimerId) -> Bool {
+  timer.set_key == @key and timer.number < @next_number
+}
+
+internal spec fn TimerSet.countdown(self, timer: TimerId) -> Countdown? {
+  if timer.set_key == @key { @schedule.countdown(timer.number) } else { none }
+}
+
+spec fn TimerSet.handler(self, timer: TimerId) -> Handler? {
+  if timer.set_key == @key { @handlers.get(timer.number) } else { none }
+}
+
+// A timer's expiries since its last delivery.
+internal spec fn TimerSet.unreported(self, timer: TimerId) -> Int { @unreported_at(timer, @now()) }
+
+// What that will be at a later time, if nothing else changes.
+internal spec fn TimerSet.unreported_at(self, timer: TimerId, time: Int) -> Int {
+  if @countdown(timer) is some(countdown) { countdown.unreported(time) } else { 0 }
+}
+
+// When a timer's signal was posted, or none if it isn't pending by `time`.
+internal spec fn TimerSet.posted_by(self, timer: TimerId, time: Int) -> Int? {
+  if @countdown(timer) is some(countdown) and countdown.unreported(time) > 0 {
+    countdown.signal_at()
+  } else {
+    none
+  }
+}
+
+spec fn TimerSet.starts_now(self, timer: TimerId, interval: Interval) -> Bool {
+  @countdown(timer) is some(countdown) and countdown.starts_at(@now(), interval.micros())
+}
+
+spec fn TimerSet.keeps_handler(self, before: TimerSet, timer: TimerId) -> Bool {
+  identical(@handler(timer), before.handler(timer))
+}
+
+spec fn TimerSet.keeps_timer(self, before: TimerSet, timer: TimerId) -> Bool {
+  identical(@countdown(timer), before.countdown(timer)) and @keeps_handler(before, timer)
+}
+
+spec fn TimerSet.keeps_timers(self, before: TimerSet) -> Bool {
+  every timer: TimerId { @keeps_timer(before, timer) }
+}
+
+spec fn TimerSet.differs_only_at(self, before: TimerSet, timer: TimerId) -> Bool {
+  every other: TimerId { other == timer or @keeps_timer(before, other) }
+}
