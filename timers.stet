@@ -116,20 +116,58 @@ pub fn TimerSet.remove(edit self, timer: TimerId) {
 // once if nothing is pending. If the handler fails, so does this, and the signal counts as
 // delivered.
 pub fn TimerSet.deliver(edit self) -> ignorable Signal? fails error.Error uses Clock, tasks {
-  @read_clock()
-  taken = try @schedule.take_signal()
-  signal = Signal { timer: TimerId { set_key: @key, number: taken.id }, overrun: taken.overrun }
+  // The handler may change any timer, so what this does to them is claimed of `take_signal`.
+  claim TimerSet.take_signal.calls.size == 1 except [self]
+  claim if succeeds { TimerSet.take_signal returned result }
+
+  claim if succeeds {
+    any Clock.monotonic() returned reading {
+      (old self).is_next_signal(result, (old self).time_after(reading))
+    }
+  }
+
+  signal = try @take_signal()
 
   // This is a copy, since the handler may remove its own timer.
-  handler = copy (@handlers.get(taken.id) else panic("an armed timer has a handler"))
+  handler = copy (@handlers.get(signal.timer.number) else panic("an armed timer has a handler"))
   handler(signal, edit self)
   signal
+}
+
+// All that `deliver` does before it runs the handler.
+internal fn TimerSet.take_signal(edit self) -> Signal? uses Clock {
+  claim @has_read_clock(old self) and (old self).is_next_signal(result, @now())
+  claim if result is none { @keeps_timers(old self) }
+
+  // The count starts again, and the timer's later expiries don't move.
+  claim if result is some(signal) {
+    @has(signal.timer)
+      and @unreported(signal.timer) == 0
+      and @keeps_beat(old self, signal.timer)
+      and @keeps_handler(old self, signal.timer)
+      and @differs_only_at(old self, signal.timer)
+  }
+
+  @read_clock()
+  taken = try @schedule.take_signal()
+  Signal { timer: TimerId { set_key: @key, number: taken.id }, overrun: taken.overrun }
 }
 
 // Sleeps until a signal is pending. Other tasks get a turn even if one already is, so that a loop
 // which has fallen behind can still be canceled.
 pub fn TimerSet.wait(edit self) -> WaitEnd uses Clock, Timer {
+  claim @has_read_clock(old self) and @keeps_timers(old self)
+  claim if result is :pending {
+    any timer: TimerId { @unreported(timer) > 0 }
+  }
+
+  claim (result is :none_armed) == every timer: TimerId { not @is_armed(timer) }
+  claim if result is :interrupted { was_interrupted() }
+
   loop {
+    invariant @keeps_timers(old self) and @started_at == old @started_at
+    invariant @now() == (old self).now() or @has_read_clock(old self)
+
     delay = @time_to_signal() else return :none_armed
     if Timer.sleep(delay) is not :woke { return :interrupted }
 
@@ -141,13 +179,37 @@ pub fn TimerSet.wait(edit self) -> WaitEnd uses Clock, Timer {
 // Delivers signals as they're posted, until no timer is armed, a handler fails, or the task is
 // canceled or reaches its deadline. It can be called again afterward.
 pub fn TimerSet.run(edit self) fails error.Error uses Clock, Timer {
+  claim if succeeds {
+    (every timer: TimerId { not @is_armed(timer) }) or was_interrupted()
+  }
+
   while @wait() is :pending { @deliver() }
 }
 
 // How long a program that does its own waiting can sleep before it next calls `deliver`. It's 0s if
 // a signal is pending, and none if no timer is armed.
 pub fn TimerSet.time_to_signal(edit self) -> Duration? uses Clock {
+  claim @has_read_clock(old self) and @keeps_timers(old self)
+  claim (result is none) == every timer: TimerId { not @is_armed(timer) }
+
+  // A signal is pending after that long, and none is any sooner.
+  claim if result is some(delay) {
+    delay >= 0s and any timer: TimerId { @unreported_at(timer, @now() + delay.micros()) > 0 }
+  }
+
+  claim if result is some(delay) {
+    every time in @now()..@now() + delay.micros() {
+      every timer: TimerId { @unreported_at(timer, time) == 0 }
+    }
+  }
+
   @read_clock()
+
+  // Each number in the schedule is a timer of this set.
+  prove every number: Int {
+    identical(@schedule.countdown(number), @countdown(TimerId { set_key: @key, number }))
+  }
+
   @schedule.time_to_signal()
 }
 
@@ -214,6 +276,26 @@ internal spec fn TimerSet.posted_by(self, timer: TimerId, time: Int) -> Int? {
   }
 }
 
+// Whether this is what a delivery at `time` has to give: none if no timer has expired, and
+// otherwise the oldest signal, whose overrun is its timer's expiries minus one, up to the cap.
+spec fn TimerSet.is_next_signal(self, next: Signal?, time: Int) -> Bool {
+  signal = next else return every timer: TimerId { @unreported_at(timer, time) == 0 }
+  posted = @posted_by(signal.timer, time) else return false
+  signal.overrun == min(@unreported_at(signal.timer, time) - 1, 2_147_483_647)
+    and every other: TimerId {
+      if @posted_by(other, time) is some(later) {
+        (posted, signal.timer.number) <= (later, other.number)
+      }
+    }
+}
+
+spec fn TimerSet.keeps_beat(self, before: TimerSet, timer: TimerId) -> Bool {
+  before.countdown(timer) is some(earlier)
+    and @countdown(timer) is some(countdown)
+    and countdown.armed_at == earlier.armed_at
+    and countdown.interval == earlier.interval
+}
+
 spec fn TimerSet.starts_now(self, timer: TimerId, interval: Interval) -> Bool {
   @countdown(timer) is some(countdown) and countdown.starts_at(@now(), interval.micros())
 }
@@ -232,4 +314,9 @@ spec fn TimerSet.keeps_timers(self, before: TimerSet) -> Bool {
 
 spec fn TimerSet.differs_only_at(self, before: TimerSet, timer: TimerId) -> Bool {
   every other: TimerId { other == timer or @keeps_timer(before, other) }
+}
+
+// One of the call's sleeps was cut short.
+spec fn was_interrupted() -> Bool {
+  any Timer.sleep(_) returned end { end is not :woke }
 }
