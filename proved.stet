@@ -1,19 +1,36 @@
-// Laws about whole histories of a schedule. This file is only here for its proofs.
-import ./src/countdown { Period }
-import ./src/schedule { Delivery, Schedule }
+// Laws about whole histories of a TimerSet. This file is only here for its proofs.
+//
+// A delivery is a `take_signal`, followed by whatever steps its handler takes. So a list of steps
+// covers handlers that change timers, deliver or fail. The clock may give any reading at any step.
+import ./timers { Handler, Interval, Signal, TimerId, TimerSet }
 
-pub type Step = read_clock(Duration) | arm(Int, Period) | disarm(Int) | take_signal
+pub type Step =
+  | add(Interval)
+  | rearm(TimerId, Interval)
+  | disarm(TimerId)
+  | remove(TimerId)
+  | ask_pending(TimerId)
+  | ask_time
+  | wait
+  | take_signal
 
 // A disarmed timer is never heard from, whatever else happens, until it's armed again.
-pub fn is_heard_after_disarming(edit schedule: Schedule, id: Int, steps: [Step]) -> Bool {
+pub fn is_heard_after_disarming(
+  edit set: TimerSet,
+  timer: TimerId,
+  steps: [Step],
+  take handler: Handler,
+) -> Bool {
+  require set.has(timer)
+
   claim not result
 
-  schedule.disarm(id)
+  set.disarm(timer)
   for step in steps {
-    invariant not schedule.is_armed(id)
+    invariant set.has_issued(timer) and set.countdown(timer) is none
 
-    if step is :arm(armed, _) and armed == id { break }
-    if apply(edit schedule, step)?.id == id { return true }
+    if step is :rearm(armed, _) and armed == timer { break }
+    if apply(edit set, step, handler)?.timer == timer { return true }
   }
 
   false
@@ -21,40 +38,70 @@ pub fn is_heard_after_disarming(edit schedule: Schedule, id: Int, steps: [Step])
 
 // Until the clock passes the latest time that it has shown, a timer gives one signal at most, and
 // only if that was already pending. Arming and disarming make no difference.
-pub fn count_signals_without_progress(edit schedule: Schedule, id: Int, steps: [Step]) -> Int {
-  claim result <= Int((old schedule).is_pending(id))
+pub fn count_signals_without_progress(
+  edit set: TimerSet,
+  timer: TimerId,
+  steps: [Step],
+  take handler: Handler,
+) -> Int {
+  claim if has_no_progress(old set) { result <= min((old set).unreported(timer), 1) }
 
   var count = 0
   for step in steps {
-    invariant count + Int(schedule.is_pending(id)) <= Int((old schedule).is_pending(id))
+    invariant every reading: MonotonicTime {
+      set.time_after(reading) == max(set.now(), (old set).time_after(reading))
+    }
 
-    if step is :read_clock(reading) and reading.micros() > schedule.now { break }
-    if apply(edit schedule, step)?.id == id { count += 1 }
+    invariant if has_no_progress(old set) {
+      set.now() == (old set).now()
+        and count + min(set.unreported(timer), 1) <= min((old set).unreported(timer), 1)
+    }
+
+    if apply(edit set, step, handler)?.timer == timer { count += 1 }
   }
 
   count
 }
 
+// No reading so far has been later than the set's time at the start.
+spec fn has_no_progress(start: TimerSet) -> Bool {
+  every Clock.monotonic() returned reading { start.time_after(reading) == start.now() }
+}
+
 // The ticks that a timer reports, with those still pending, are the whole intervals since it was
 // armed, whatever the clock and the other timers do. Only a signal that's at the cap leaves any
 // out, so there this gives none.
-pub fn count_ticks(edit schedule: Schedule, id: Int, interval: Period, steps: [Step]) -> Int? {
+pub fn count_ticks(
+  edit set: TimerSet,
+  timer: TimerId,
+  interval: Interval,
+  steps: [Step],
+  take handler: Handler,
+) -> Int? {
+  require set.has(timer)
+
   claim if result is some(ticks) {
-    ticks + schedule.unreported(id) == (schedule.now - (old schedule).now) / interval
+    any Clock.monotonic() returned start {
+      ticks + set.unreported(timer) == (set.now() - (old set).time_after(start)) / interval.micros()
+    }
   }
 
-  schedule.disarm(id)
-  schedule.arm(id, interval)
+  set.disarm(timer)
+  set.rearm(timer, interval)
+  spec armed_at = set.now()
   var ticks = 0
   for step in steps {
-    invariant schedule.countdown(id) is some(countdown)
-      and countdown.armed_at == (old schedule).now
-      and countdown.interval == interval
+    invariant set.countdown(timer) is some(countdown)
+      and countdown.armed_at == armed_at
+      and countdown.interval == interval.micros()
 
-    invariant ticks + schedule.unreported(id) == (schedule.now - (old schedule).now) / interval
+    invariant ticks + set.unreported(timer) == (set.now() - armed_at) / interval.micros()
 
-    if step is :arm(changed, _) | :disarm(changed) and changed == id { break }
-    if apply(edit schedule, step) is some(signal) and signal.id == id {
+    if step is :rearm(changed, _) | :disarm(changed) | :remove(changed) and changed == timer {
+      break
+    }
+
+    if apply(edit set, step, handler) is some(signal) and signal.timer == timer {
       if signal.overrun == 2_147_483_647 { return none }
       ticks += signal.overrun + 1
     }
@@ -63,12 +110,17 @@ pub fn count_ticks(edit schedule: Schedule, id: Int, interval: Period, steps: [S
   ticks
 }
 
-fn apply(edit schedule: Schedule, step: Step) -> Delivery? {
+// A call on a timer that the set doesn't have would panic, so it's skipped.
+fn apply(edit set: TimerSet, step: Step, take handler: Handler) -> Signal? {
   match step {
-    :read_clock(reading) => schedule.advance(reading)
-    :arm(id, interval) => schedule.arm(id, interval)
-    :disarm(id) => schedule.disarm(id)
-    :take_signal => return schedule.take_signal()
+    :add(interval) => set.add(interval, handler)
+    :rearm(timer, interval) => if set.has(timer) { set.rearm(timer, interval) }
+    :disarm(timer) => if set.has(timer) { set.disarm(timer) }
+    :remove(timer) => if set.has(timer) { set.remove(timer) }
+    :ask_pending(timer) => _ = set.is_pending(timer)
+    :ask_time => _ = set.time_to_signal()
+    :wait => _ = set.wait()
+    :take_signal => return set.take_signal()
   }
 
   none

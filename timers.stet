@@ -51,6 +51,15 @@ pub unique type TimerSet {
   }
   claim every number, _ in @handlers { number < @next_number }
 
+  // Time never goes back, and an id stays used. `deliver` and `run` are left out because they hand
+  // the set to a handler, which a proof can't see into.
+  claim every method except [deliver, run] {
+    @key == old @key
+      and @started_at == old @started_at
+      and @now() >= (old self).now()
+      and @next_number >= old @next_number
+  }
+
 // Calls `body` with an empty set of timers, which lasts until it returns. Handlers use the
 // providers that surround this call.
 pub fn scope<R: Owned, E>(body: scope fn(edit TimerSet) -> R fails E) -> R fails E
