@@ -36,6 +36,27 @@ pub fn is_heard_after_disarming(
   false
 }
 
+// A removed timer never comes back, even as one that's added later.
+pub fn is_heard_after_removing(
+  edit set: TimerSet,
+  timer: TimerId,
+  steps: [Step],
+  take handler: Handler,
+) -> Bool {
+  require set.has(timer)
+
+  claim not result and not set.has(timer)
+
+  set.remove(timer)
+  for step in steps {
+    invariant set.has_issued(timer) and not set.has(timer)
+
+    if apply(edit set, step, handler)?.timer == timer { return true }
+  }
+
+  false
+}
+
 // Until the clock passes the latest time that it has shown, a timer gives one signal at most, and
 // only if that was already pending. Arming and disarming make no difference.
 pub fn count_signals_without_progress(
@@ -108,6 +129,37 @@ pub fn count_ticks(
   }
 
   ticks
+}
+
+// No timer can starve another. While one's signal waits in the queue, another is heard from once at
+// most, however fast it is and however often it's rearmed.
+pub fn count_signals_ahead(
+  edit set: TimerSet,
+  waiting: TimerId,
+  other: TimerId,
+  steps: [Step],
+  take handler: Handler,
+) -> Int {
+  proved require set.unreported(waiting) > 0
+
+  claim result <= 1
+
+  spec posted = set.posted_by(waiting, set.now()) else 0
+  var count = 0
+  for step in steps {
+    invariant set.posted_by(waiting, set.now()) == posted and posted <= set.now()
+    invariant count <= 1
+    invariant if count == 1 and set.countdown(other) is some(countdown) {
+      countdown.signal_at() > posted
+    }
+
+    if step is :disarm(changed) | :remove(changed) and changed == waiting { break }
+    signal = apply(edit set, step, handler) else continue
+    if signal.timer == waiting { break }
+    if signal.timer == other { count += 1 }
+  }
+
+  count
 }
 
 // A call on a timer that the set doesn't have would panic, so it's skipped.
