@@ -23,7 +23,7 @@ with Clock, FakeClock = SkewedClock.new()
 
 // A count of monotonic microseconds can't be negative, so the clock starts a century in, which
 // leaves it room to run backward.
-const head_start = 100 * 365 * 24h
+const head_start = 36_525 * 24h
 
 // In this type's methods, Clock is the simulated clock that it wraps.
 pub shared type SkewedClock {

@@ -20,6 +20,11 @@ test "the fake clock jumps either way" {
   expect movement(() => FakeClock.jump(by)) == by
 }
 
+test "the fake clock can go back a hundred years" {
+  days = 100 * 365 + 25  // A century has at most 25 leap days.
+  expect movement(() => FakeClock.jump(-days * 24h)) == -days * 24h
+}
+
 test "the fake clock stalls, runs backward and resumes, without jumping at a change" {
   pass(1s)
   expect movement(() => FakeClock.stall()) == 0s
