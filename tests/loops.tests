@@ -110,6 +110,45 @@ test "wait sleeps again until the clock has made up the time that it lost" {
   })
 }
 
+test "past a deadline, wait is interrupted but deliver still takes the pending signal" {
+  timers.scope(set => {
+    timer = set.add(100ms, (_, _) => {})
+    _ = tasks.within(250ms, () => {
+      expect tasks.sleep(1s) is :timed_out
+      expect set.wait() == :interrupted and set.is_pending(timer)
+      expect set.deliver()?.overrun == 1
+    })
+  })
+}
+
+test "wait gives other tasks a turn when a signal is already pending, and deliver doesn't" {
+  _ = tasks.all(
+    () => timers.scope(set => {
+      set.add(100ms, (_, _) => {})
+      turns = Ticks.seen.size
+      FakeClock.jump(100ms)
+      expect set.deliver() is not none and Ticks.seen.size == turns
+      FakeClock.jump(100ms)
+      expect set.wait() == :pending and Ticks.seen.size > turns
+    }),
+    () => for _ in 0..10 {
+      Ticks.note(0s, 0)
+      _ = tasks.yield_now()
+    },
+  )
+}
+
+test "a timer with the longest interval stays quiet, and doesn't hold up another" {
+  timers.scope(set => {
+    FakeClock.jump(1s)
+    set.add(forever, (_, _) => {})
+    expect set.time_to_signal() == forever
+    expect tasks.within(1h, () => set.wait()) is :cut_short(:interrupted)
+    quick = set.add(1s, (_, _) => {})
+    expect set.wait() == :pending and set.deliver()?.timer == quick and set.deliver() is none
+  })
+}
+
 test "run ends when a handler fails or disarms the last timer" {
   start = Clock.monotonic()
   timers.scope(set => {
