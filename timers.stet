@@ -224,10 +224,14 @@ pub fn TimerSet.time_to_signal(edit self) -> Duration? uses Clock {
 
 // Whether the timer was added to this set, and hasn't been removed.
 pub fn TimerSet.has(self, timer: TimerId) -> Bool {
+  claim result == (@handler(timer) is not none)
+
   timer.set_key == @key and @handlers.has(timer.number)
 }
 
 pub fn TimerSet.is_armed(self, timer: TimerId) -> Bool {
+  claim result == (@countdown(timer) is not none)
+
   @has(timer) and @schedule.is_armed(timer.number)
 }
 
