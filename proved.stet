@@ -112,6 +112,9 @@ pub fn count_ticks(
   spec armed_at = set.now()
   var ticks = 0
   for step in steps {
+    // So `add` can't restart this timer. Without this, the proof needs a long search.
+    invariant set.has_issued(timer)
+
     invariant set.countdown(timer) is some(countdown)
       and countdown.armed_at == armed_at
       and countdown.interval == interval.micros()

@@ -174,7 +174,6 @@ pub fn TimerSet.wait(edit self) -> WaitEnd uses Clock, Timer {
   claim if result is :interrupted { was_interrupted() }
 
   loop {
-    invariant @keeps_timers(old self) and @started_at == old @started_at
     invariant @now() == (old self).now() or @has_read_clock(old self)
 
     delay = @time_to_signal() else return :none_armed
