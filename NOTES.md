@@ -20,6 +20,7 @@
 - An expiry at exactly the time of a call has already happened.
 - Expiries beyond the cap are dropped, and not left for the next signal.
 - A signal is taken before its handler runs. So expiries during the handler go to the next signal, and a signal whose handler fails isn't delivered again.
+- A handler may call `deliver` or `run` itself. The next handler then runs inside it, even if that's its own timer's.
 - A signal that was pending when the clock was last read stays pending if the clock then goes back. A time that the clock showed only between two readings doesn't count.
 - If the clock jumps forward while `wait` is asleep, that's noticed when the sleep ends.
 - `wait` lets other tasks run and notices a cancel even when a signal is already pending. `deliver` alone does neither.

@@ -69,12 +69,25 @@ test "a jump is one signal, and going back is none" with timers {
 
 ## What's proved
 
-These are proved of the schedule behind a `TimerSet` (src/ and proved.stet), for any timers and any readings of the clock.
+These are proved of a `TimerSet`'s own calls (timers.stet), and of any sequence of them (proved.stet), for any timers and any readings of the clock.
 - A timer has at most one pending signal, and has one exactly when it has expired since its last delivery or disarming.
-- A signal's overrun is those expiries minus one, up to the cap, and taking the signal resets the count. Rearming keeps the count.
+- A signal's overrun is those expiries minus one, up to the cap, and taking the signal resets the count. Rearming keeps the count, and the signal's place in the queue.
 - A timer expires at whole intervals from when it was armed, however late its signals are taken.
-- Disarming withdraws the signal, and the timer gives no other until it's rearmed.
-- Nothing expires until the clock passes the latest time that it has shown.
-- If any signal is pending, the one that's taken is the oldest, and the other timers are left as they were.
+- Disarming withdraws the signal, and the timer gives no other until it's rearmed. A removed timer never comes back.
+- Time comes only from `Clock.monotonic`, and nothing expires until that passes the latest time that it has shown.
+- `deliver` takes the oldest pending signal, and returns none only if there isn't one. While a signal waits, no other timer is heard from twice.
+- Adding, rearming, disarming or removing a timer, or taking its signal, changes no other timer. Every armed timer has a handler, and keeps the one that it was added with.
+- `wait` returns `:pending` only if a signal is pending, `:none_armed` exactly when no timer is armed, and `:interrupted` only if a sleep was cut short. `run` succeeds only for one of the last two reasons.
+- `time_to_signal` is exactly how far the clock has to get beyond that latest time for a signal to be pending.
 
-The rest is only tested: that a `TimerSet` reads the clock when it should and runs the right handler once, `wait`, `run`, `time_to_signal` and the fake clock. The schedule is also compared with a model that counts every tick.
+The proofs are about calls that return or fail, so they don't say that `wait` ever wakes. They stop where `deliver` calls a handler, and take up again at each call that the handler makes on the set.
+
+**Checked at run time, on every call:** that an interval is above zero, and that `rearm`, `disarm` and `remove` are given a timer that the set has.
+
+**Only tested:**
+- That `deliver` runs the signal's own handler, once, and passes on its failure.
+- That `wait` wakes on time, gives other tasks a turn and notices a cancel, and that `run` delivers each signal.
+- That `scope` starts a set empty and from the present, and that no two sets share an id.
+- The fake clock, and the two examples above.
+
+A `TimerSet` is also compared with a model that counts every tick, over drawn histories in which the clock jumps both ways, and handlers add, rearm, disarm, remove, wait, deliver and fail.
