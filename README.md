@@ -80,13 +80,13 @@ These are proved of a `TimerSet`'s own calls (timers.stet), and of any sequence 
 - `wait` returns `:pending` only if a signal is pending, `:none_armed` exactly when no timer is armed, and `:interrupted` only if a sleep was cut short. `run` succeeds only for one of the last two reasons.
 - `time_to_signal` is exactly how far the clock has to get beyond that latest time for a signal to be pending.
 
-The proofs are about calls that return or fail, so they don't say that `wait` ever wakes. They stop where `deliver` calls a handler, and take up again at each call that the handler makes on the set.
+The proofs are about calls that return or fail, so they don't say that `wait` ever wakes. They stop once `deliver` has taken a signal, and take up again at each call that its handler makes on the set.
 
 **Checked at run time, on every call:** that an interval is above zero, and that `rearm`, `disarm` and `remove` are given a timer that the set has.
 
 **Only tested:**
-- That `deliver` runs the signal's own handler, once, and passes on its failure.
-- That `wait` wakes on time, gives other tasks a turn and notices a cancel, and that `run` delivers each signal.
+- That `deliver` runs the signal's own handler, once, passes on its failure, and makes no other change to the timers.
+- That `wait` wakes on time, gives other tasks a turn and notices a cancel, and that `run` does nothing but wait and deliver each signal.
 - That `scope` starts a set empty and from the present, and that no two sets share an id.
 - The fake clock, and the two examples above.
 
