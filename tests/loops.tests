@@ -149,6 +149,17 @@ test "a timer with the longest interval stays quiet, and doesn't hold up another
   })
 }
 
+// `forever` is only about 31 years, and an interval can be longer.
+test "wait wakes on time for a signal that's decades away" {
+  interval = each(forever - 1ms, forever, forever + 1ms, 100 * 365 * 24h)
+  timers.scope(set => {
+    start = Clock.monotonic()
+    set.add(interval, (_, _) => {})
+    expect set.wait() == :pending and clock.since(start) == interval
+    expect set.deliver()?.overrun == 0
+  })
+}
+
 test "run ends when a handler fails or disarms the last timer" {
   start = Clock.monotonic()
   timers.scope(set => {
