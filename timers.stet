@@ -173,6 +173,11 @@ pub fn TimerSet.wait(edit self) -> WaitEnd uses Clock, Timer {
   claim (result is :none_armed) == every timer: TimerId { not @is_armed(timer) }
   claim if result is :interrupted { was_interrupted() }
 
+  // Every sleep has an end, and that's no later than the next signal.
+  claim before Timer.sleep(time) {
+    last TimerSet.time_to_signal returned some(due_in) and time <= due_in and time < forever
+  }
+
   loop {
     invariant @now() == (old self).now() or @has_read_clock(old self)
 
