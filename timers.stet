@@ -162,6 +162,9 @@ internal fn TimerSet.take_signal(edit self) -> Signal? uses Clock {
   Signal { timer: TimerId { set_key: @key, number: taken.id }, overrun: taken.overrun }
 }
 
+// A sleep of `forever` or more never ends, so a longer wait takes several sleeps.
+const longest_sleep = forever - 1s
+
 // Sleeps until a signal is pending. Other tasks get a turn even if one already is, so that a loop
 // which has fallen behind can still be canceled.
 pub fn TimerSet.wait(edit self) -> WaitEnd uses Clock, Timer {
@@ -182,7 +185,7 @@ pub fn TimerSet.wait(edit self) -> WaitEnd uses Clock, Timer {
     invariant @now() == (old self).now() or @has_read_clock(old self)
 
     delay = @time_to_signal() else return :none_armed
-    if Timer.sleep(delay) is not :woke { return :interrupted }
+    if Timer.sleep(min(delay, longest_sleep)) is not :woke { return :interrupted }
 
     // The clock decides, and not the sleep, since it may have stalled or gone back meanwhile.
     if @time_to_signal() == 0s { return :pending }
