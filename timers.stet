@@ -174,7 +174,11 @@ pub fn TimerSet.wait(edit self) -> WaitEnd uses Clock, Timer {
   }
 
   claim (result is :none_armed) == every timer: TimerId { not @is_armed(timer) }
-  claim if result is :interrupted { was_interrupted() }
+
+  // It notices a cancel, even if a signal is already pending.
+  claim (result is :interrupted) == was_interrupted()
+  claim if result is :pending { Timer.sleep called }
+  claim before Timer.sleep(_) { not was_interrupted() }
 
   // Every sleep has an end, and that's no later than the next signal.
   claim before Timer.sleep(time) {
@@ -198,6 +202,12 @@ pub fn TimerSet.run(edit self) fails error.Error uses Clock, Timer {
   claim if succeeds {
     (every timer: TimerId { not @is_armed(timer) }) or was_interrupted()
   }
+
+  // Each delivery has a wait of its own, so no handler starts without a check for a cancel.
+  claim before TimerSet.deliver(_) {
+    last TimerSet.wait returned :pending
+      and after TimerSet.deliver(_) returned _ { TimerSet.wait called }
+  } except [self]
 
   while @wait() is :pending { @deliver() }
 }

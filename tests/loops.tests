@@ -79,6 +79,26 @@ test "a loop that never catches up can still be canceled" {
   expect Ticks.seen.size >= 3
 }
 
+test "run starts no handler after its deadline, however many signals are pending" {
+  timers.scope(set => {
+    for _ in 0..5 {
+      set.add(100ms, (signal, _) => {
+        Ticks.note(0s, signal.overrun)
+        _ = tasks.sleep(10ms)
+      })
+    }
+
+    // The deadline comes during the last of these handlers.
+    started = each(1..=4)
+    _ = tasks.within(95ms + started * 10ms, () => set.run())
+    expect Ticks.seen.size == started
+
+    // The other signals are still there.
+    while set.deliver() is not none {}
+    expect Ticks.seen.size == 5
+  })
+}
+
 test "wait says why it ended" {
   timers.scope(set => {
     expect set.time_to_signal() is none and set.wait() == :none_armed
