@@ -43,7 +43,7 @@ demo/main.stet is a longer example, whose handlers share state.
 - Time comes from `Clock.monotonic`, so setting the date doesn't affect a timer.
 - An interval has to be above zero, and `rearm`, `disarm` and `remove` need a timer that the set has. Anything else panics, so check outside input with `timers.Interval.of` or `set.has`.
 - A handler may do I/O and wait. It may fail with an `error.Error`, as in `io.read(path) catch e { fail e.error() }`. That passes out of `deliver` or `run`, and you can call them again.
-- One task owns a set. Its loop and its handlers can change timers at any time, and other tasks have to send it a message.
+- One task owns a set. Its loop and its handlers can change timers at any time, and other tasks have to send it a message. Race `wait` against your inbox, and then call `deliver`, as tests/messages.tests does. Racing `run` would cancel a handler's I/O.
 - Adding a timer or delivering a signal takes about a microsecond with a million timers, however many ticks were missed.
 
 ## Testing your loop
