@@ -25,4 +25,5 @@
 - If the clock jumps forward while `wait` is asleep, that's noticed when the sleep ends.
 - `wait` lets other tasks run and notices a cancel even when a signal is already pending. `deliver` alone does neither.
 - A `TimerId` is never reused, and means nothing to another set.
-- The fake clock can go back 100 years. Beyond that, `Clock.monotonic_micros` would be negative, which panics.
+- The fake clock can go back 100 years, or forward about 185. Further out, timers still work, but a call of `Clock.monotonic_micros` panics, since that port only allows a span of 285 years.
+- An interval of `forever` is about 31 years, and expires like any other. For a timer that never expires, disarm it.

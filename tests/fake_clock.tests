@@ -25,6 +25,10 @@ test "the fake clock can go back a hundred years" {
   expect movement(() => FakeClock.jump(-days * 24h)) == -days * 24h
 }
 
+test "the fake clock can go forward 180 years" {
+  expect movement(() => FakeClock.jump(180 * 366 * 24h)) == 180 * 366 * 24h
+}
+
 test "the fake clock stalls, runs backward and resumes, without jumping at a change" {
   pass(1s)
   expect movement(() => FakeClock.stall()) == 0s

@@ -159,10 +159,11 @@ test "wait gives other tasks a turn when a signal is already pending, and delive
 }
 
 test "a timer with the longest interval stays quiet, and doesn't hold up another" {
+  interval = each(forever, (1 << 60) * 1us)
   timers.scope(set => {
     FakeClock.jump(1s)
-    set.add(forever, (_, _) => {})
-    expect set.time_to_signal() == forever
+    set.add(interval, (_, _) => {})
+    expect set.time_to_signal() == interval
     expect tasks.within(1h, () => set.wait()) is :cut_short(:interrupted)
     quick = set.add(1s, (_, _) => {})
     expect set.wait() == :pending and set.deliver()?.timer == quick and set.deliver() is none
