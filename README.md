@@ -41,6 +41,7 @@ demo/main.stet is a longer example, whose handlers share state.
 | `set.has(timer)`, `is_armed`, `is_pending` | Say what state a timer is in. |
 
 - Time comes from `Clock.monotonic`, so setting the date doesn't affect a timer.
+- If that clock goes back, the set's time stands still until the clock passes the latest time that the set has read. Every timer is late by that much, even one that's added or rearmed meanwhile.
 - An interval has to be above zero, and `rearm`, `disarm` and `remove` need a timer that the set has. Anything else panics, so check outside input with `timers.Interval.of` or `set.has`.
 - A handler may do I/O and wait. It may fail with an `error.Error`, as in `io.read(path) catch e { fail e.error() }`. That passes out of `deliver` or `run`, and you can call them again.
 - One task owns a set. Its loop and its handlers can change timers at any time, and other tasks have to send it a message. Race `wait` against your inbox, and then call `deliver`, as tests/messages.tests does. Racing `run` would cancel a handler's I/O.
@@ -48,7 +49,7 @@ demo/main.stet is a longer example, whose handlers share state.
 
 ## Testing your loop
 
-A test that says `with timers` gets a fake `Clock`, which it steers with `FakeClock.jump(by)` (back, if `by` is negative), `stall()`, `run_backward()` and `resume()`. Sleeps and deadlines keep to the test's simulated time whatever that clock shows.
+A test that says `with timers` gets a fake `Clock`, which it steers with `FakeClock.jump(by)` (back, if `by` is negative), `stall()`, `run_backward()` and `resume()`. Sleeps and deadlines keep to the test's simulated time whatever that clock shows, so `wait` only notices a jump when its sleep ends.
 
 ```stet
 import tasks
@@ -70,23 +71,26 @@ test "a jump is one signal, and going back is none" with timers {
 ## What's proved
 
 These are proved of a `TimerSet`'s own calls (timers.stet), and of any sequence of them (proved.stet), for any timers and any readings of the clock.
+- The set's time is the latest that it has read from `Clock.monotonic`, and nothing expires until the clock passes that.
 - A timer has at most one pending signal, and has one exactly when it has expired since its last delivery or disarming.
 - A signal's overrun is those expiries minus one, up to the cap, and taking the signal resets the count. Rearming keeps the count, and the signal's place in the queue.
-- A timer expires at whole intervals from when it was armed, however late its signals are taken.
+- A timer expires at whole intervals from when it was armed, by the set's time, however late its signals are taken.
 - Disarming withdraws the signal, and the timer gives no other until it's rearmed. A removed timer never comes back.
-- Time comes only from `Clock.monotonic`, and nothing expires until that passes the latest time that it has shown.
 - `deliver` takes the oldest pending signal, and returns none only if there isn't one. While a signal waits, no other timer is heard from twice.
 - Adding, rearming, disarming or removing a timer, or taking its signal, changes no other timer. Every armed timer has a handler, and keeps the one that it was added with.
-- `wait` returns `:pending` only if a signal is pending, `:none_armed` exactly when no timer is armed, and `:interrupted` only if a sleep was cut short. `run` succeeds only for one of the last two reasons.
-- `time_to_signal` is exactly how far the clock has to get beyond that latest time for a signal to be pending.
+- `wait` returns `:pending` only if a signal is pending, `:none_armed` exactly when no timer is armed, and `:interrupted` exactly when a sleep was cut short. `run` succeeds only for one of the last two reasons.
+- `wait` sleeps before it returns `:pending`, if only for 0s, and stops at the first sleep that's cut short. Each of its sleeps has an end, and is no longer than `time_to_signal`.
+- `run` waits before each delivery, and delivers only if that wait returned `:pending`.
+- `time_to_signal` is exactly how far the clock has to get beyond the set's time for a signal to be pending.
 
-The proofs are about calls that return or fail, so they don't say that `wait` ever wakes. They stop once `deliver` has taken a signal, and take up again at each call that its handler makes on the set.
+The proofs are about calls that return or fail, so they don't say that `wait` ever returns. They stop once `deliver` has taken a signal, and take up again at each call that its handler makes on the set.
 
 **Checked at run time, on every call:** that an interval is above zero, and that `rearm`, `disarm` and `remove` are given a timer that the set has.
 
 **Only tested:**
 - That `deliver` runs the signal's own handler, once, passes on its failure, and makes no other change to the timers.
-- That `wait` wakes on time, gives other tasks a turn and notices a cancel, and that `run` does nothing but wait and deliver each signal.
+- That `wait` returns as soon as it wakes to a pending signal, and that its sleep gives other tasks a turn.
+- That `run` delivers after every such wait, passes on a failure, and does nothing else.
 - That `scope` starts a set empty and from the present, and that no two sets share an id.
 - The fake clock, and the two examples above.
 

@@ -1,8 +1,7 @@
 // Repeating timers that report how many ticks were missed while the program was busy.
 //
 // A timer that expires posts a signal into a pending queue. If it expires again before the signal
-// is delivered, that's counted as an overrun. Handlers run only when the program asks, one at a
-// time.
+// is delivered, that's counted as an overrun. Handlers run only when the program asks.
 
 pub module
 
