@@ -27,8 +27,14 @@ pub type TimerId { set_key: tasks.Notify, number: Int }
 
 pub TimerId is Equal
 
-// `overrun` is the number of expiries since the timer's last delivery, minus one.
-pub data Signal { timer: TimerId, overrun: Overrun }
+pub data Signal {
+  timer: TimerId,
+  // The number of expiries since the timer's last delivery, minus one.
+  overrun: Overrun,
+  // When the earliest and the latest of those were due, counting any beyond the cap.
+  earliest_due: MonotonicTime,
+  latest_due: MonotonicTime,
+}
 
 // A handler may do I/O and wait. It's given the set, so it can change any timer, even its own.
 pub type Handler = later fn(Signal, edit TimerSet) fails error.Error
@@ -158,7 +164,12 @@ internal fn TimerSet.take_signal(edit self) -> Signal? uses Clock {
 
   @read_clock()
   taken = try @schedule.take_signal()
-  Signal { timer: TimerId { set_key: @key, number: taken.id }, overrun: taken.overrun }
+  Signal {
+    timer: TimerId { set_key: @key, number: taken.id },
+    overrun: taken.report.overrun,
+    earliest_due: @started_at + taken.report.earliest_due * 1us,
+    latest_due: @started_at + taken.report.latest_due * 1us,
+  }
 }
 
 // A sleep of `forever` or more never ends, so a longer wait takes several sleeps.

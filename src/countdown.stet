@@ -28,7 +28,10 @@ pub type Countdown {
     1 <= carried.expiries <= @armed_at and carried.posted_at <= @armed_at
   }
 
-type Carried { posted_at: Time, expiries: Int }
+type Carried { posted_at: Time, latest_due: Time, expiries: Int }
+
+// What a signal says of its expiries.
+pub data Report { overrun: Overrun, earliest_due: Time, latest_due: Time }
 
 pub fn Countdown.new(now: Time, interval: Period) -> Countdown {
   claim result.starts_at(now, interval) and result.unreported(now) == 0
@@ -46,18 +49,23 @@ pub fn Countdown.signal_at(self) -> Int {
   @counted_to - (@counted_to - @armed_at) % @interval + @interval
 }
 
-// Returns the pending signal's overrun, and starts the count again.
-pub fn Countdown.deliver(edit self, now: Time) -> Overrun {
+// Reports on the pending signal, and starts the count again.
+pub fn Countdown.deliver(edit self, now: Time) -> Report {
   require @counted_to <= now and @signal_at() <= now
 
-  claim result == min((old self).unreported(now) - 1, 2_147_483_647)
+  claim result.overrun == min((old self).unreported(now) - 1, 2_147_483_647)
   claim @counted_to == now and @unreported(now) == 0 and @signal_at() > now
   claim @armed_at == old @armed_at and @interval == old @interval
 
-  overrun = min(@count_unreported(now) - 1, max_overrun)
+  report = Report {
+    overrun: min(@count_unreported(now) - 1, max_overrun),
+    earliest_due: @signal_at(),
+    latest_due: @latest_due(now),
+  }
+
   @counted_to = now
   @carried = none
-  overrun
+  report
 }
 
 // Returns a countdown that starts now, and takes over any pending signal.
@@ -68,7 +76,12 @@ pub fn Countdown.rearmed(self, now: Time, interval: Period) -> Countdown {
   claim if @unreported(now) > 0 { result.signal_at() == @signal_at() }
 
   if @signal_at() > now { return Countdown(now, interval) }
-  carried = Carried { posted_at: @signal_at(), expiries: @count_unreported(now) }
+  carried = Carried {
+    posted_at: @signal_at(),
+    latest_due: @latest_due(now),
+    expiries: @count_unreported(now),
+  }
+
   Countdown { armed_at: now, interval, counted_to: now, carried }
 }
 
@@ -77,6 +90,12 @@ fn Countdown.count_unreported(self, now: Time) -> Int {
 
   fresh = (now - @armed_at) / @interval - (@counted_to - @armed_at) / @interval
   fresh + (@carried?.expiries else 0)
+}
+
+// When the latest of the pending signal's expiries was due.
+fn Countdown.latest_due(self, now: Time) -> Time {
+  due = now - (now - @armed_at) % @interval
+  if @carried is some(carried) and due <= @counted_to { carried.latest_due } else { due }
 }
 
 // The claims are written in these terms.

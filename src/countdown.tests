@@ -1,6 +1,6 @@
 fn first_overrun(interval: Period, now: Time) -> Int {
   var countdown = Countdown(0, interval)
-  countdown.deliver(now)
+  countdown.deliver(now).overrun
 }
 
 test first_overrun {
@@ -18,15 +18,16 @@ test first_overrun {
 test "a late delivery resets the count, and doesn't move later expiries" {
   var countdown = Countdown(3, 10)
   expect countdown.signal_at() == 13
-  expect countdown.deliver(47) == 3
+  expect countdown.deliver(47) == Report { overrun: 3, earliest_due: 13, latest_due: 43 }
   expect countdown.signal_at() == 53
-  expect countdown.deliver(53) == 0
+  expect countdown.deliver(53) == Report { overrun: 0, earliest_due: 53, latest_due: 53 }
 }
 
 test "expiries beyond the cap aren't left for the next signal" {
   var countdown = Countdown(0, 1)
-  expect countdown.deliver(1 << 40) == max_overrun
-  expect countdown.deliver((1 << 40) + 1) == 0
+  expect countdown.deliver(1 << 40)
+    == Report { overrun: max_overrun, earliest_due: 1, latest_due: 1 << 40 }
+  expect countdown.deliver((1 << 40) + 1).overrun == 0
 }
 
 test "rearming just before an expiry puts it off" {
@@ -36,8 +37,15 @@ test "rearming just before an expiry puts it off" {
 test "rearming keeps a pending signal, and later expiries add to it" {
   var countdown = Countdown(0, 10).rearmed(25, 100).rearmed(130, 7)
   expect countdown.signal_at() == 10
-  expect countdown.deliver(138) == 3  // It expired at 10, 20, 125 and 137.
+
+  // It expired at 10, 20, 125 and 137.
+  expect countdown.deliver(138) == Report { overrun: 3, earliest_due: 10, latest_due: 137 }
   expect countdown.signal_at() == 144
+}
+
+test "a rearm isn't an expiry, so it doesn't move the latest due time" {
+  var countdown = Countdown(0, 10).rearmed(25, 100).rearmed(30, 100)
+  expect countdown.deliver(129) == Report { overrun: 1, earliest_due: 10, latest_due: 20 }
 }
 
 test "an expiry beyond the last time that a clock can show never comes" {

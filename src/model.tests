@@ -4,11 +4,13 @@
 pub type Model {
   pub readonly now: Int = 0,
   armed: Map<Int, ModelTimer> = Map(),
-  // Each pending signal's id and overrun, oldest first.
-  pub readonly pending: List<(Int, Int)> = [],
+  // The oldest is first.
+  pub readonly pending: List<ModelSignal> = [],
 }
 
 data ModelTimer { interval: Int, left: Int }
+
+pub data ModelSignal { id: Int, overrun: Int, earliest_due: Int, latest_due: Int }
 
 pub fn Model.new() -> Model { Model {} }
 
@@ -18,13 +20,20 @@ pub fn Model.advance(edit self, reading: Int) {
     for id in @armed.keys().sorted() {
       edit timer = @armed[id]
       timer.left -= 1
-      if timer.left > 0 { continue }
-      timer.left = timer.interval
-      match @pending.find_where(signal => signal.0 == id) {
-        some(at) => @pending[at].1 += 1
-        none => @pending.push((id, 0))
-      }
+      if timer.left == 0 { @expire(id) }
     }
+  }
+}
+
+fn Model.expire(edit self, id: Int) {
+  edit timer = @armed[id]
+  timer.left = timer.interval
+  match @pending.find_where(signal => signal.id == id) {
+    some(at) => {
+      @pending[at].overrun += 1
+      @pending[at].latest_due = @now
+    }
+    none => @pending.push(ModelSignal { id, overrun: 0, earliest_due: @now, latest_due: @now })
   }
 }
 
@@ -34,16 +43,16 @@ pub fn Model.arm(edit self, id: Int, interval: Int) {
 
 pub fn Model.disarm(edit self, id: Int) {
   _ = @armed.swap_remove(id)
-  @pending.retain(signal => signal.0 != id)
+  @pending.retain(signal => signal.id != id)
 }
 
-pub fn Model.take_signal(edit self) -> (Int, Int)? {
+pub fn Model.take_signal(edit self) -> ModelSignal? {
   if @pending.is_empty() { none } else { @pending.remove(0) }
 }
 
 pub fn Model.is_armed(self, id: Int) -> Bool { @armed.has(id) }
 
-pub fn Model.is_pending(self, id: Int) -> Bool { @pending.any(signal => signal.0 == id) }
+pub fn Model.is_pending(self, id: Int) -> Bool { @pending.any(signal => signal.id == id) }
 
 pub fn Model.ticks_to_signal(self) -> Int? {
   if @pending.is_empty() { @armed.map((_, timer) => timer.left).min() } else { 0 }

@@ -2,7 +2,7 @@
 // time.
 import sorted { SortedMap }
 
-import ./countdown { Countdown, Overrun, Period, Time }
+import ./countdown { Countdown, Period, Report, Time }
 
 must only panic explicitly
 
@@ -23,7 +23,7 @@ pub type Schedule {
     @countdowns.get(entry.key.1) is some(countdown) and countdown.signal_at() == entry.key.0
   }
 
-pub data Delivery { id: Int, overrun: Overrun }
+pub data Delivery { id: Int, report: Report }
 
 pub fn Schedule.new() -> Schedule {
   claim result.now == 0 and every id: Int { not result.is_armed(id) }
@@ -70,7 +70,7 @@ pub fn Schedule.take_signal(edit self) -> Delivery? {
   }
 
   claim if result is some(signal) {
-    signal.overrun == min((old self).unreported(signal.id) - 1, 2_147_483_647)
+    signal.report.overrun == min((old self).unreported(signal.id) - 1, 2_147_483_647)
       and @unreported(signal.id) == 0
       and @differs_only_at(old self, signal.id)
   }
@@ -94,9 +94,9 @@ pub fn Schedule.take_signal(edit self) -> Delivery? {
   if signal_at > @now { return none }
 
   var countdown = @remove(id) else panic("a timer in the queue is armed")
-  overrun = countdown.deliver(@now)
+  report = countdown.deliver(@now)
   @insert(id, countdown)
-  Delivery { id, overrun }
+  Delivery { id, report }
 }
 
 pub fn Schedule.is_armed(self, id: Int) -> Bool { @countdowns.has(id) }

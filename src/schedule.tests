@@ -1,8 +1,8 @@
-import ./model { Id, Model, Shift, ShortPeriod }
+import ./model { Id, Model, ModelSignal, Shift, ShortPeriod }
 
 fn Schedule.drain(edit self) -> List<(Int, Int)> {
   var signals = List<(Int, Int)>()
-  while @take_signal() is some(signal) { signals.push((signal.id, signal.overrun)) }
+  while @take_signal() is some(signal) { signals.push((signal.id, signal.report.overrun)) }
   signals
 }
 
@@ -76,10 +76,7 @@ test "a schedule agrees with a model that counts every tick" (
         schedule.advance(reading * 1us)
         model.advance(reading)
       }
-      :take_signal => {
-        taken = schedule.take_signal()
-        expect taken.map(signal => (signal.id, signal.overrun)) == model.take_signal()
-      }
+      :take_signal => expect schedule.take_signal() == model.take_signal().map(delivery_of)
     }
 
     for id in 0..3 {
@@ -90,5 +87,11 @@ test "a schedule agrees with a model that counts every tick" (
     expect schedule.time_to_signal() == model.ticks_to_signal().map(ticks => ticks * 1us)
   }
 
-  expect schedule.drain() == model.pending
+  while model.take_signal() is some(signal) { expect schedule.take_signal() == delivery_of(signal) }
+  expect schedule.take_signal() is none
+}
+
+fn delivery_of(signal: ModelSignal) -> Delivery {
+  ModelSignal { id, overrun, earliest_due, latest_due } = signal
+  Delivery { id, report: Report { overrun, earliest_due, latest_due } }
 }

@@ -25,6 +25,7 @@ fn deliver_all(edit set: TimerSet) {
 }
 
 test "an overrun is reported once, to the timer's own handler" {
+  start = Clock.monotonic()
   timers.scope(set => {
     add_named(edit set, "gauge", 250ms)
     sensor = add_named(edit set, "sensor", 100ms)
@@ -32,7 +33,13 @@ test "an overrun is reported once, to the timer's own handler" {
     expect not set.is_pending(sensor) and set.deliver() is none
     FakeClock.jump(450ms)
     expect set.is_pending(sensor) and Heard.lines == []
-    expect set.deliver() == Signal { timer: sensor, overrun: 4 }
+    expect set.deliver() == Signal {
+      timer: sensor,
+      overrun: 4,
+      earliest_due: start + 100ms,
+      latest_due: start + 500ms,
+    }
+
     deliver_all(edit set)
     FakeClock.jump(50_001us)
     deliver_all(edit set)

@@ -8,7 +8,7 @@ import clock
 import error
 import timers { FakeClock, Signal, TimerId, TimerSet }
 
-import ../src/model { Id, Model, Shift, ShortPeriod }
+import ../src/model { Id, Model, ModelSignal, Shift, ShortPeriod }
 
 type Step =
   | add(ShortPeriod)
@@ -31,7 +31,7 @@ shared type History {
   ids: List<TimerId> = [],
   live: List<Int> = [],
   // The signal that the model has given up, until a handler claims it.
-  owed: (Int, Int)? = none,
+  owed: ModelSignal? = none,
   has_handler_failed: Bool = false,
 }
 
@@ -155,17 +155,24 @@ fn check_deliver(edit set: TimerSet) {
   }
 
   expect Script.owed is none and not Script.has_handler_failed
-  expect delivered == expected.map(((number, overrun)) => signal_of(number, overrun))
+  expect delivered == expected.map(signal_of)
 }
 
 fn handle(edit set: TimerSet, number: Int, signal: Signal) {
-  expect Script.owed.take() == (number, signal.overrun) and signal.timer == Script.ids[number]
+  expect Script.owed.take().map(signal_of) == signal and signal.timer == Script.ids[number]
   is_failure = play(edit set)
   Script.has_handler_failed = is_failure
   if is_failure { fail error.unavailable() }
 }
 
-fn signal_of(number: Int, overrun: Int) -> Signal { Signal { timer: Script.ids[number], overrun } }
+fn signal_of(signal: ModelSignal) -> Signal {
+  Signal {
+    timer: Script.ids[signal.id],
+    overrun: signal.overrun,
+    earliest_due: Script.started_at + signal.earliest_due * 1ms,
+    latest_due: Script.started_at + signal.latest_due * 1ms,
+  }
+}
 
 // One of the three newest timers that haven't been removed.
 fn pick_live(id: Id) -> Int? {
