@@ -117,7 +117,7 @@ pub fn count_ticks(
 
     invariant set.countdown(timer) is some(countdown)
       and countdown.armed_at == armed_at
-      and countdown.interval == interval.micros()
+      and countdown.plan.interval == interval.micros()
 
     invariant ticks + set.unreported(timer) == (set.now() - armed_at) / interval.micros()
 
@@ -147,13 +147,13 @@ pub fn count_signals_ahead(
 
   claim result <= 1
 
-  spec posted = set.posted_by(waiting, set.now()) else 0
+  spec posted = set.place_by(waiting, set.now()) else (0, 0)
   var count = 0
   for step in steps {
-    invariant set.posted_by(waiting, set.now()) == posted and posted <= set.now()
+    invariant set.place_by(waiting, set.now()) == posted and posted.0 <= set.now()
     invariant count <= 1
     invariant if count == 1 and set.countdown(other) is some(countdown) {
-      countdown.signal_at() > posted
+      (countdown.signal_at(), countdown.turn()) > posted
     }
 
     if step is :disarm(changed) | :remove(changed) and changed == waiting { break }

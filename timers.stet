@@ -11,7 +11,7 @@ import error
 import runs
 import tasks
 
-import ./src/countdown { Countdown }
+import ./src/countdown { Countdown, Plan }
 import ./src/schedule { Schedule }
 
 // The largest overrun that a signal reports. Any more expiries than that are dropped.
@@ -21,6 +21,9 @@ pub type Overrun = countdown.Overrun
 
 // The time between expiries. Check one that comes from outside with `Interval.of`.
 pub type Interval = Duration where it > 0s
+
+// The time from arming to the first expiry. Check one that comes from outside with `FirstDelay.of`.
+pub type FirstDelay = Duration where it >= 0s
 
 // Names a timer. It's never reused, and no other set has it.
 pub type TimerId { set_key: tasks.Notify, number: Int }
@@ -75,10 +78,16 @@ pub fn scope<R: Owned, E>(body: scope fn(edit TimerSet) -> R fails E) -> R fails
   })
 }
 
-// Adds an armed timer, which first expires one interval from now.
-pub fn TimerSet.add(edit self, interval: Interval, take handler: Handler) -> ignorable TimerId
-    uses Clock {
-  claim @has_read_clock(old self) and @starts_now(result, interval) and @unreported(result) == 0
+// Adds an armed timer, which expires after `first_delay`, and then at each whole interval. Without
+// a first delay, that's the interval. With one of 0s, its signal is now last in the pending queue.
+pub fn TimerSet.add(
+  edit self,
+  interval: Interval,
+  take handler: Handler,
+  first_delay: FirstDelay? = none,
+) -> ignorable TimerId uses Clock {
+  claim @has_read_clock(old self) and @starts_now(result, interval, first_delay)
+  claim @unreported(result) == expiries_at_once(first_delay)
   claim @has(result) and identical(@handler(result), handler)
   claim not (old self).has_issued(result) and @has_issued(result)
   claim @differs_only_at(old self, result)
@@ -86,22 +95,28 @@ pub fn TimerSet.add(edit self, interval: Interval, take handler: Handler) -> ign
   timer = TimerId { set_key: @key, number: @next_number }
   @next_number += 1
   @handlers[timer.number] = handler
-  @rearm(timer, interval)
+  @rearm(timer, interval, first_delay)
   timer
 }
 
-// Restarts a timer, armed or not, so that it next expires one interval from now. A signal that's
-// pending keeps its place and its overruns. To drop it, disarm the timer first.
-pub fn TimerSet.rearm(edit self, timer: TimerId, interval: Interval) uses Clock {
+// Restarts a timer, armed or not, as `add` starts one. A signal that's pending keeps its place and
+// its overruns, and a first delay of 0s adds one to those. To drop it, disarm the timer first.
+pub fn TimerSet.rearm(
+  edit self,
+  timer: TimerId,
+  interval: Interval,
+  first_delay: FirstDelay? = none,
+) uses Clock {
   require @has(timer)
 
-  claim @has_read_clock(old self) and @starts_now(timer, interval)
-  claim @unreported(timer) == (old self).unreported_at(timer, @now())
-  claim @posted_by(timer, @now()) == (old self).posted_by(timer, @now())
+  claim @has_read_clock(old self) and @starts_now(timer, interval, first_delay)
+  claim @unreported(timer)
+    == (old self).unreported_at(timer, @now()) + expiries_at_once(first_delay)
+  claim if (old self).place_by(timer, @now()) is some(place) { @place_by(timer, @now()) == place }
   claim @differs_only_at(old self, timer) and @keeps_handler(old self, timer)
 
   @read_clock()
-  @schedule.arm(timer.number, interval.micros())
+  @schedule.arm(timer.number, Plan(interval.micros(), first_delay?.micros()))
 }
 
 // Stops a timer until it's rearmed, and withdraws its pending signal, overruns and all.
@@ -307,10 +322,11 @@ internal spec fn TimerSet.unreported_at(self, timer: TimerId, time: Int) -> Int 
   if @countdown(timer) is some(countdown) { countdown.unreported(time) } else { 0 }
 }
 
-// When a timer's signal was posted, or none if it isn't pending by `time`.
-internal spec fn TimerSet.posted_by(self, timer: TimerId, time: Int) -> Int? {
+// When a timer's signal was posted, and its turn in that instant, or none if it isn't pending by
+// `time`.
+internal spec fn TimerSet.place_by(self, timer: TimerId, time: Int) -> (Int, Int)? {
   if @countdown(timer) is some(countdown) and countdown.unreported(time) > 0 {
-    countdown.signal_at()
+    (countdown.signal_at(), countdown.turn())
   } else {
     none
   }
@@ -320,10 +336,10 @@ internal spec fn TimerSet.posted_by(self, timer: TimerId, time: Int) -> Int? {
 // otherwise the oldest signal, whose overrun is its timer's expiries minus one, up to the cap.
 spec fn TimerSet.is_next_signal(self, next: Signal?, time: Int) -> Bool {
   signal = next else return every timer: TimerId { @unreported_at(timer, time) == 0 }
-  posted = @posted_by(signal.timer, time) else return false
+  posted = @place_by(signal.timer, time) else return false
   signal.overrun == min(@unreported_at(signal.timer, time) - 1, 2_147_483_647)
     and every other: TimerId {
-      if @posted_by(other, time) is some(later) {
+      if @place_by(other, time) is some(later) {
         (posted, signal.timer.number) <= (later, other.number)
       }
     }
@@ -333,11 +349,25 @@ spec fn TimerSet.keeps_beat(self, before: TimerSet, timer: TimerId) -> Bool {
   before.countdown(timer) is some(earlier)
     and @countdown(timer) is some(countdown)
     and countdown.armed_at == earlier.armed_at
-    and countdown.interval == earlier.interval
+    and countdown.plan == earlier.plan
 }
 
-spec fn TimerSet.starts_now(self, timer: TimerId, interval: Interval) -> Bool {
-  @countdown(timer) is some(countdown) and countdown.starts_at(@now(), interval.micros())
+spec fn TimerSet.starts_now(
+  self,
+  timer: TimerId,
+  interval: Interval,
+  first_delay: FirstDelay?,
+) -> Bool {
+  @countdown(timer) is some(countdown)
+    and countdown.starts_at(@now(), plan_of(interval, first_delay))
+}
+
+internal spec fn plan_of(interval: Interval, first_delay: FirstDelay?) -> Plan {
+  Plan { interval: interval.micros(), first_delay: (first_delay else interval).micros() }
+}
+
+spec fn expiries_at_once(first_delay: FirstDelay?) -> Int {
+  if first_delay == 0s { 1 } else { 0 }
 }
 
 spec fn TimerSet.keeps_handler(self, before: TimerSet, timer: TimerId) -> Bool {

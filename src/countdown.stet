@@ -13,30 +13,44 @@ pub type Overrun = Int where 0 <= it <= max_overrun
 pub type Time = Int where 0 <= it <= 1 << 60
 pub type Period = Int where 1 <= it <= 1 << 60
 
+// What a timer was armed with.
+pub data Plan { interval: Period, first_delay: Time }
+
+pub fn Plan.new(interval: Period, first_delay: Time? = none) -> Plan {
+  Plan { interval, first_delay: first_delay else interval }
+}
+
 pub type Countdown {
   pub readonly armed_at: Time,
-  pub readonly interval: Period,
+  pub readonly plan: Plan,
   // The time of the last delivery or arming, whichever is later.
   pub readonly counted_to: Time,
-  // The signal that was pending when the timer was last rearmed, until it's delivered.
+  // The signal that was pending just after the timer was last armed, until it's delivered.
   carried: Carried? = none,
 }
   claim @armed_at <= @counted_to
-
-  // At most one expiry falls in each microsecond, which is why the exact count can't overflow.
   claim if @carried is some(carried) {
-    1 <= carried.expiries <= @armed_at and carried.posted_at <= @armed_at
+    carried.report.overrun == min(carried.expiries.value - 1, max_overrun)
+      and carried.report.earliest_due <= carried.report.latest_due <= @armed_at
   }
 
-type Carried { posted_at: Time, latest_due: Time, expiries: Int }
+// Each first delay of zero adds an expiry, so their exact number has no limit. Only claims need it.
+type Carried { report: Report, turn: Int, expiries: ProofOnly<Total> }
+
+spec data Total { value: Int }
 
 // What a signal says of its expiries.
 pub data Report { overrun: Overrun, earliest_due: Time, latest_due: Time }
 
-pub fn Countdown.new(now: Time, interval: Period) -> Countdown {
-  claim result.starts_at(now, interval) and result.unreported(now) == 0
+// A first delay of zero posts a signal at once, which is given `turn`.
+pub fn Countdown.new(now: Time, plan: Plan, turn: Int) -> Countdown {
+  claim result.starts_at(now, plan) and result.unreported(now) == plan.expiries_at_once()
+  claim result.turn() == if plan.first_delay == 0 { turn } else { 0 }
 
-  Countdown { armed_at: now, interval, counted_to: now }
+  if plan.first_delay > 0 { return Countdown { armed_at: now, plan, counted_to: now } }
+  report = Report { overrun: 0, earliest_due: now, latest_due: now }
+  carried = Carried { report, turn, expiries: proof_only(Total { value: 1 }) }
+  Countdown { armed_at: now, plan, counted_to: now, carried }
 }
 
 // The time of the first expiry that hasn't been reported. The signal is pending from then on.
@@ -45,9 +59,12 @@ pub fn Countdown.signal_at(self) -> Int {
     if now >= @counted_to { (result <= now) == (@unreported(now) > 0) }
   }
 
-  if @carried is some(carried) { return carried.posted_at }
-  @counted_to - (@counted_to - @armed_at) % @interval + @interval
+  if @carried is some(carried) { return carried.report.earliest_due }
+  @due_after(@count_due(@counted_to))
 }
+
+// Orders the signals of one instant. It's 0 for those that the clock posts.
+pub fn Countdown.turn(self) -> Int { @carried?.turn else 0 }
 
 // Reports on the pending signal, and starts the count again.
 pub fn Countdown.deliver(edit self, now: Time) -> Report {
@@ -55,62 +72,87 @@ pub fn Countdown.deliver(edit self, now: Time) -> Report {
 
   claim result.overrun == min((old self).unreported(now) - 1, 2_147_483_647)
   claim @counted_to == now and @unreported(now) == 0 and @signal_at() > now
-  claim @armed_at == old @armed_at and @interval == old @interval
+  claim @armed_at == old @armed_at and @plan == old @plan
 
-  report = Report {
-    overrun: min(@count_unreported(now) - 1, max_overrun),
-    earliest_due: @signal_at(),
-    latest_due: @latest_due(now),
-  }
-
+  report = @report(now)
   @counted_to = now
   @carried = none
   report
 }
 
 // Returns a countdown that starts now, and takes over any pending signal.
-pub fn Countdown.rearmed(self, now: Time, interval: Period) -> Countdown {
+pub fn Countdown.rearmed(self, now: Time, plan: Plan, turn: Int) -> Countdown {
   require @counted_to <= now
 
-  claim result.starts_at(now, interval) and result.unreported(now) == @unreported(now)
-  claim if @unreported(now) > 0 { result.signal_at() == @signal_at() }
-
-  if @signal_at() > now { return Countdown(now, interval) }
-  carried = Carried {
-    posted_at: @signal_at(),
-    latest_due: @latest_due(now),
-    expiries: @count_unreported(now),
+  claim result.starts_at(now, plan)
+  claim result.unreported(now) == @unreported(now) + plan.expiries_at_once()
+  claim if @unreported(now) > 0 {
+    result.signal_at() == @signal_at() and result.turn() == @turn()
   }
 
-  Countdown { armed_at: now, interval, counted_to: now, carried }
+  if @signal_at() > now { return Countdown(now, plan, turn) }
+  report = if plan.first_delay == 0 { @report(now).with_more(1, now) } else { @report(now) }
+  carried = Carried {
+    report,
+    turn: @turn(),
+    expiries: proof_only(Total { value: @unreported(now) + plan.expiries_at_once() }),
+  }
+
+  Countdown { armed_at: now, plan, counted_to: now, carried }
 }
 
-fn Countdown.count_unreported(self, now: Time) -> Int {
-  require @counted_to <= now
+fn Countdown.report(self, now: Time) -> Report {
+  require @counted_to <= now and @signal_at() <= now
 
-  fresh = (now - @armed_at) / @interval - (@counted_to - @armed_at) / @interval
-  fresh + (@carried?.expiries else 0)
+  (counted, due) = (@count_due(@counted_to), @count_due(now))
+  if @carried is some(carried) {
+    if due == counted { return carried.report }
+    return carried.report.with_more(due - counted, @due_after(due - 1))
+  }
+
+  Report {
+    overrun: min(due - counted - 1, max_overrun),
+    earliest_due: @due_after(counted),
+    latest_due: @due_after(due - 1),
+  }
 }
 
-// When the latest of the pending signal's expiries was due.
-fn Countdown.latest_due(self, now: Time) -> Time {
-  due = now - (now - @armed_at) % @interval
-  if @carried is some(carried) and due <= @counted_to { carried.latest_due } else { due }
+fn Report.with_more(self, expiries: Int, latest_due: Time) -> Report {
+  Report { ..self, overrun: min(@overrun + expiries, max_overrun), latest_due }
+}
+
+// How many of this arming's expiries are due by `time`.
+fn Countdown.count_due(self, time: Time) -> Int {
+  first_due = @armed_at + @plan.first_delay
+  if time < first_due { 0 } else { (time - first_due) / @plan.interval + 1 }
+}
+
+// The due time of the expiry that follows this many of this arming's.
+fn Countdown.due_after(self, expiries: Int) -> Int {
+  @armed_at + @plan.first_delay + expiries * @plan.interval
 }
 
 // The claims are written in these terms.
 
-// A timer expires at each whole interval after it was armed.
+// A timer expires after its first delay, and then at each whole interval.
+pub spec fn Plan.expiries_within(self, elapsed: Int) -> Int {
+  if elapsed < @first_delay { 0 } else { 1 + (elapsed - @first_delay) / @interval }
+}
+
+pub spec fn Plan.expiries_at_once(self) -> Int {
+  if @first_delay == 0 { 1 } else { 0 }
+}
+
 pub spec fn Countdown.expiries_between(self, after: Int, through: Int) -> Int {
-  (through - @armed_at) / @interval - (after - @armed_at) / @interval
+  @plan.expiries_within(through - @armed_at) - @plan.expiries_within(after - @armed_at)
 }
 
 // The expiries since the last delivery.
 pub spec fn Countdown.unreported(self, now: Int) -> Int {
-  (if @carried is some(carried) { carried.expiries } else { 0 })
+  (if @carried is some(carried) { carried.expiries.value } else { 0 })
     + @expiries_between(@counted_to, now)
 }
 
-pub spec fn Countdown.starts_at(self, now: Int, interval: Int) -> Bool {
-  @armed_at == now and @counted_to == now and @interval == interval
+pub spec fn Countdown.starts_at(self, now: Int, plan: Plan) -> Bool {
+  @armed_at == now and @counted_to == now and @plan == plan
 }

@@ -1,5 +1,5 @@
 fn first_overrun(interval: Period, now: Time) -> Int {
-  var countdown = Countdown(0, interval)
+  var countdown = Countdown(0, Plan(interval), 1)
   countdown.deliver(now).overrun
 }
 
@@ -16,7 +16,7 @@ test first_overrun {
 }
 
 test "a late delivery resets the count, and doesn't move later expiries" {
-  var countdown = Countdown(3, 10)
+  var countdown = Countdown(3, Plan(10), 1)
   expect countdown.signal_at() == 13
   expect countdown.deliver(47) == Report { overrun: 3, earliest_due: 13, latest_due: 43 }
   expect countdown.signal_at() == 53
@@ -24,18 +24,18 @@ test "a late delivery resets the count, and doesn't move later expiries" {
 }
 
 test "expiries beyond the cap aren't left for the next signal" {
-  var countdown = Countdown(0, 1)
+  var countdown = Countdown(0, Plan(1), 1)
   expect countdown.deliver(1 << 40)
     == Report { overrun: max_overrun, earliest_due: 1, latest_due: 1 << 40 }
   expect countdown.deliver((1 << 40) + 1).overrun == 0
 }
 
 test "rearming just before an expiry puts it off" {
-  expect Countdown(0, 10).rearmed(9, 10).signal_at() == 19
+  expect Countdown(0, Plan(10), 1).rearmed(9, Plan(10), 1).signal_at() == 19
 }
 
 test "rearming keeps a pending signal, and later expiries add to it" {
-  var countdown = Countdown(0, 10).rearmed(25, 100).rearmed(130, 7)
+  var countdown = Countdown(0, Plan(10), 1).rearmed(25, Plan(100), 1).rearmed(130, Plan(7), 1)
   expect countdown.signal_at() == 10
 
   // It expired at 10, 20, 125 and 137.
@@ -44,10 +44,31 @@ test "rearming keeps a pending signal, and later expiries add to it" {
 }
 
 test "a rearm isn't an expiry, so it doesn't move the latest due time" {
-  var countdown = Countdown(0, 10).rearmed(25, 100).rearmed(30, 100)
+  var countdown = Countdown(0, Plan(10), 1).rearmed(25, Plan(100), 1).rearmed(30, Plan(100), 1)
   expect countdown.deliver(129) == Report { overrun: 1, earliest_due: 10, latest_due: 20 }
 }
 
 test "an expiry beyond the last time that a clock can show never comes" {
-  expect Countdown(1, 1 << 60).signal_at() > 1 << 60
+  expect Countdown(1, Plan(1 << 60), 1).signal_at() > 1 << 60
+}
+
+test "later expiries count from the first, whether that's sooner or later than the interval" {
+  first_delay = each(0, 3, 10, 25)
+  var countdown = Countdown(100, Plan(10, first_delay), 1)
+  first = 100 + first_delay
+  expect countdown.signal_at() == first
+  expect countdown.deliver(first + 29)
+    == Report { overrun: 2, earliest_due: first, latest_due: first + 20 }
+  expect countdown.signal_at() == first + 30
+}
+
+test "a first delay of zero adds an overrun, up to the cap, and keeps the signal's turn" {
+  var fresh = Countdown(0, Plan(10, 0), 1).rearmed(0, Plan(10, 0), 2).rearmed(0, Plan(10, 0), 3)
+  expect fresh.turn() == 1
+  expect fresh.deliver(0) == Report { overrun: 2, earliest_due: 0, latest_due: 0 }
+  expect fresh.turn() == 0
+
+  var full = Countdown(0, Plan(4), 1).rearmed((1 << 40) + 1, Plan(10, 0), 2)
+  expect full.deliver((1 << 40) + 1)
+    == Report { overrun: max_overrun, earliest_due: 4, latest_due: (1 << 40) + 1 }
 }

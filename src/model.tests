@@ -37,8 +37,13 @@ fn Model.expire(edit self, id: Int) {
   }
 }
 
-pub fn Model.arm(edit self, id: Int, interval: Int) {
-  @armed[id] = ModelTimer { interval, left: interval }
+pub fn Model.arm(edit self, id: Int, arming: Arming) {
+  @armed[id] = ModelTimer {
+    interval: arming.interval,
+    left: arming.first_delay else arming.interval,
+  }
+
+  if arming.first_delay == 0 { @expire(id) }
 }
 
 pub fn Model.disarm(edit self, id: Int) {
@@ -61,4 +66,7 @@ pub fn Model.ticks_to_signal(self) -> Int? {
 // The ranges are small so that steps often name the same timer, and expiries often tie.
 pub type Id = Int where 0 <= it < 3
 pub type ShortPeriod = Int where 1 <= it <= 6
+pub type ShortDelay = Int where 0 <= it <= 8
 pub type Shift = Int where -8 <= it <= 16
+
+pub data Arming { interval: ShortPeriod, first_delay: ShortDelay? }

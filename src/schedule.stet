@@ -2,7 +2,7 @@
 // time.
 import sorted { SortedMap }
 
-import ./countdown { Countdown, Period, Report, Time }
+import ./countdown { Countdown, Plan, Report, Time }
 
 must only panic explicitly
 
@@ -10,17 +10,23 @@ pub type Schedule {
   // The latest time that the clock has shown.
   pub readonly now: Time = 0,
   countdowns: Map<Int, Countdown> = Map(),
-  // Each armed timer's (signal_at, id). The entries up to `now` are the pending queue, so posting a
-  // signal takes no work, however far the program falls behind.
-  queue: SortedMap<(Int, Int), ()> = SortedMap.new(),
+  // Each armed timer's (signal_at, turn, id). The entries up to `now` are the pending queue, so
+  // posting a signal takes no work, however far the program falls behind.
+  queue: SortedMap<(Int, Int, Int), ()> = SortedMap.new(),
+  // Each arming has a higher turn than the last, so a signal that it posts goes behind all others.
+  last_turn: Int = 0,
 }
-  claim every _, countdown in @countdowns { countdown.counted_to <= @now }
+  claim @last_turn >= 0
+  claim every _, countdown in @countdowns {
+    countdown.counted_to <= @now and countdown.turn() <= @last_turn
+  }
 
   // The queue has exactly one entry for each armed timer.
   claim @queue.is_valid()
-  claim every id, countdown in @countdowns { @queue.has((countdown.signal_at(), id)) }
+  claim every id, countdown in @countdowns { @queue.has(queue_key(id, countdown)) }
   claim every entry in @queue.entries() {
-    @countdowns.get(entry.key.1) is some(countdown) and countdown.signal_at() == entry.key.0
+    @countdowns.get(entry.key.2) is some(countdown)
+      and queue_key(entry.key.2, countdown) == entry.key
   }
 
 pub data Delivery { id: Int, report: Report }
@@ -44,14 +50,15 @@ pub fn Schedule.advance(edit self, reading: Duration) {
   @now = max(@now, reading.micros())
 }
 
-// Has a timer expire at each whole interval from now. A signal that's pending stays so.
-pub fn Schedule.arm(edit self, id: Int, interval: Period) {
-  claim @countdown(id) is some(countdown) and countdown.starts_at(@now, interval)
-  claim @unreported(id) == (old self).unreported(id)
-  claim @posted_at(id) == (old self).posted_at(id)
+// Starts a timer on a plan, from now. A signal that's pending stays so.
+pub fn Schedule.arm(edit self, id: Int, plan: Plan) {
+  claim @countdown(id) is some(countdown) and countdown.starts_at(@now, plan)
+  claim @unreported(id) == (old self).unreported(id) + plan.expiries_at_once()
+  claim if (old self).is_pending(id) { @place(id) == (old self).place(id) }
   claim @differs_only_at(old self, id)
 
-  countdown = @remove(id)?.rearmed(@now, interval) else Countdown(@now, interval)
+  @last_turn += 1
+  countdown = @remove(id)?.rearmed(@now, plan, @last_turn) else Countdown(@now, plan, @last_turn)
   @insert(id, countdown)
 }
 
@@ -63,7 +70,8 @@ pub fn Schedule.disarm(edit self, id: Int) {
   _ = @remove(id)
 }
 
-// Takes the signal that was posted first, if any is pending. A tie goes to the lower id.
+// Takes the signal that was posted first, if any is pending. A tie goes to the lower turn, and
+// then to the lower id.
 pub fn Schedule.take_signal(edit self) -> Delivery? {
   claim if result is none {
     identical(self, old self) and every id: Int { @unreported(id) == 0 }
@@ -80,17 +88,17 @@ pub fn Schedule.take_signal(edit self) -> Delivery? {
     (old self).countdown(signal.id) is some(before)
       and @countdown(signal.id) is some(after)
       and after.armed_at == before.armed_at
-      and after.interval == before.interval
+      and after.plan == before.plan
   }
 
   // No signal that's pending was posted earlier.
   claim if result is some(signal) {
-    (old self).posted_at(signal.id) is some(taken) and every id: Int {
-      if (old self).posted_at(id) is some(other) { (taken, signal.id) <= (other, id) }
+    (old self).place(signal.id) is some(taken) and every id: Int {
+      if (old self).place(id) is some(other) { (taken, signal.id) <= (other, id) }
     }
   }
 
-  (signal_at, id) = (try @queue.first()).key
+  (signal_at, _, id) = (try @queue.first()).key
   if signal_at > @now { return none }
 
   var countdown = @remove(id) else panic("a timer in the queue is armed")
@@ -122,21 +130,27 @@ pub fn Schedule.time_to_signal(self) -> Duration? {
     }
   }
 
-  (signal_at, _) = (try @queue.first()).key
+  (signal_at, ..) = (try @queue.first()).key
   max(signal_at - @now, 0) * 1us
 }
 
 fn Schedule.insert(edit self, id: Int, countdown: Countdown) {
-  proved require not @is_armed(id) and countdown.counted_to <= @now
+  proved require not @is_armed(id)
+    and countdown.counted_to <= @now
+    and countdown.turn() <= @last_turn
 
   @countdowns[id] = countdown
-  _ = @queue.put((countdown.signal_at(), id), ())
+  _ = @queue.put(queue_key(id, countdown), ())
 }
 
 fn Schedule.remove(edit self, id: Int) -> Countdown? {
   countdown = try @countdowns.swap_remove(id)
-  _ = @queue.remove((countdown.signal_at(), id))
+  _ = @queue.remove(queue_key(id, countdown))
   countdown
+}
+
+fn queue_key(id: Int, countdown: Countdown) -> (Int, Int, Int) {
+  (countdown.signal_at(), countdown.turn(), id)
 }
 
 // The claims are written in these terms.
@@ -151,9 +165,13 @@ pub spec fn Schedule.unreported_at(self, id: Int, time: Int) -> Int {
   if @countdown(id) is some(countdown) { countdown.unreported(time) } else { 0 }
 }
 
-// When a timer's signal was posted, or none if it isn't pending.
-pub spec fn Schedule.posted_at(self, id: Int) -> Int? {
-  if @countdown(id) is some(countdown) and @is_pending(id) { countdown.signal_at() } else { none }
+// When a timer's signal was posted, and its turn in that instant, or none if it isn't pending.
+pub spec fn Schedule.place(self, id: Int) -> (Int, Int)? {
+  if @countdown(id) is some(countdown) and @is_pending(id) {
+    (countdown.signal_at(), countdown.turn())
+  } else {
+    none
+  }
 }
 
 pub spec fn Schedule.differs_only_at(self, before: Schedule, id: Int) -> Bool {

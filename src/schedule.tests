@@ -1,4 +1,4 @@
-import ./model { Id, Model, ModelSignal, Shift, ShortPeriod }
+import ./model { Arming, Id, Model, ModelSignal, Shift }
 
 fn Schedule.drain(edit self) -> List<(Int, Int)> {
   var signals = List<(Int, Int)>()
@@ -8,9 +8,9 @@ fn Schedule.drain(edit self) -> List<(Int, Int)> {
 
 test "each timer has one signal, in the order of their first expiries" {
   var schedule = Schedule()
-  schedule.arm(0, 30)
-  schedule.arm(2, 10)
-  schedule.arm(1, 10)
+  schedule.arm(0, Plan(30))
+  schedule.arm(2, Plan(10))
+  schedule.arm(1, Plan(10))
   expect schedule.time_to_signal() == 10us
   schedule.advance(65us)
   expect schedule.drain() == [(1, 5), (2, 5), (0, 1)]
@@ -19,8 +19,8 @@ test "each timer has one signal, in the order of their first expiries" {
 
 test "a timer that's always overdue doesn't starve another" {
   var schedule = Schedule(), ids = List<Int>()
-  schedule.arm(0, 1)
-  schedule.arm(1, 25)
+  schedule.arm(0, Plan(1))
+  schedule.arm(1, Plan(25))
   for step in 1..=5 {
     schedule.advance(step * 10us)
     ids.push((schedule.take_signal() else panic("timer 0 is overdue")).id)
@@ -31,11 +31,11 @@ test "a timer that's always overdue doesn't starve another" {
 
 test "disarming withdraws a signal, and rearming doesn't bring it back" {
   var schedule = Schedule()
-  schedule.arm(0, 10)
+  schedule.arm(0, Plan(10))
   schedule.advance(35us)
   schedule.disarm(0)
   expect schedule.drain() == [] and schedule.time_to_signal() is none
-  schedule.arm(0, 10)
+  schedule.arm(0, Plan(10))
   expect schedule.drain() == []
   schedule.advance(45us)
   expect schedule.drain() == [(0, 0)]
@@ -43,29 +43,42 @@ test "disarming withdraws a signal, and rearming doesn't bring it back" {
 
 test "a clock that goes back and recovers causes no expiry" {
   var schedule = Schedule()
-  schedule.arm(0, 10)
+  schedule.arm(0, Plan(10))
   schedule.advance(100us)
   expect schedule.drain() == [(0, 9)]
   schedule.advance(-1h)
-  schedule.arm(1, 10)
+  schedule.arm(1, Plan(10))
   schedule.advance(109us)
   expect schedule.drain() == []
   schedule.advance(110us)
   expect schedule.drain() == [(0, 0), (1, 0)]
 }
 
-type Step = arm(Id, ShortPeriod) | disarm(Id) | move_clock(Shift) | take_signal
+test "signals that arming posts come behind the clock's, in the order of the calls" {
+  var schedule = Schedule()
+  schedule.arm(4, Plan(10))
+  schedule.arm(3, Plan(100, first_delay: 10))
+  schedule.advance(10us)
+  for id in [2, 0, 1, 2, 3] { schedule.arm(id, Plan(10, first_delay: 0)) }
+  expect schedule.drain() == [(3, 1), (4, 0), (2, 1), (0, 0), (1, 0)]
+
+  // They all expire together next time, and then a tie goes by id again.
+  schedule.advance(20us)
+  expect schedule.drain() == [(0, 0), (1, 0), (2, 0), (3, 0), (4, 0)]
+}
+
+type Step = arm(Id, Arming) | disarm(Id) | move_clock(Shift) | take_signal
 
 test "a schedule agrees with a model that counts every tick" (
-  first_intervals: [ShortPeriod; 3],
+  first_armings: [Arming; 3],
   steps: List<Step>,
 ) {
   var schedule = Schedule(), model = Model(), reading = 0
-  for step in List.filled_by(3, id => Step.arm(id, first_intervals[id])) + steps {
+  for step in List.filled_by(3, id => Step.arm(id, first_armings[id])) + steps {
     match step {
-      :arm(id, interval) => {
-        schedule.arm(id, interval)
-        model.arm(id, interval)
+      :arm(id, arming) => {
+        schedule.arm(id, Plan(arming.interval, arming.first_delay))
+        model.arm(id, arming)
       }
       :disarm(id) => {
         schedule.disarm(id)

@@ -8,11 +8,11 @@ import clock
 import error
 import timers { FakeClock, Signal, TimerId, TimerSet }
 
-import ../src/model { Id, Model, ModelSignal, Shift, ShortPeriod }
+import ../src/model { Arming, Id, Model, ModelSignal, Shift, ShortPeriod }
 
 type Step =
-  | add(ShortPeriod)
-  | rearm(Id, ShortPeriod)
+  | add(Arming)
+  | rearm(Id, Arming)
   | disarm(Id)
   | remove(Id)
   | move_clock(Shift)
@@ -48,32 +48,32 @@ History is Script {
 with timers, Script = History {}
 
 test "a set agrees with the model, whatever its handlers do" (
-  first_intervals: [ShortPeriod; 3],
+  first_armings: [Arming; 3],
   steps: List<Step>,
 ) {
-  check_history(first_intervals, steps)
+  check_history(first_armings, steps)
 }
 
 // Most drawn deliveries find nothing pending. Here time passes before each, so that handlers run.
 test "a busy set agrees with the model, whatever its handlers do" (
-  first_intervals: [ShortPeriod; 3],
+  first_armings: [Arming; 3],
   turns: List<(ShortPeriod, Step, Step, Bool)>,
 ) {
-  check_history(first_intervals, turns.flat_map(((time, first, second, is_failure)) => {
+  check_history(first_armings, turns.flat_map(((time, first, second, is_failure)) => {
     ending = if is_failure { Step.give_up } else { Step.finish }
     [Step.move_clock(time), :deliver, first, second, ending].list()
   }))
 }
 
-fn check_history(first_intervals: [ShortPeriod], steps: [Step]) {
-  Script.steps = first_intervals.map(interval => Step.add(interval)) + steps
+fn check_history(first_armings: [Arming], steps: [Step]) {
+  Script.steps = first_armings.map(arming => Step.add(arming)) + steps
   Script.started_at = Clock.monotonic()
   timers.scope(set => {
     while not Script.steps.is_empty() { _ = play(edit set) }
 
     // Every timer that's still armed now expires, so a count that went wrong unseen comes out.
     take_step(edit set, :wait)
-    FakeClock.jump(6ms)
+    FakeClock.jump(8ms)
     for _ in 0..=Script.live.size { take_step(edit set, :deliver) }
   })
 }
@@ -96,19 +96,24 @@ fn play(edit set: TimerSet) -> Bool {
 
 fn take_step(edit set: TimerSet, step: Step) {
   match step {
-    :add(interval) => {
+    :add(arming) => {
       number = Script.ids.size
-      timer = set.add(interval * 1ms, (signal, own_set) => handle(edit own_set, number, signal))
+      timer = set.add(
+        arming.interval * 1ms,
+        (signal, own_set) => handle(edit own_set, number, signal),
+        first_delay(arming),
+      )
+
       expect not Script.ids.has(timer)
       Script.ids.push(timer)
       Script.live.push(number)
       advance_model()
-      Script.model.arm(number, interval)
+      Script.model.arm(number, arming)
     }
-    :rearm(id, interval) => if pick_live(id) is some(number) {
-      set.rearm(Script.ids[number], interval * 1ms)
+    :rearm(id, arming) => if pick_live(id) is some(number) {
+      set.rearm(Script.ids[number], arming.interval * 1ms, first_delay(arming))
       advance_model()
-      Script.model.arm(number, interval)
+      Script.model.arm(number, arming)
     }
     :disarm(id) => if pick_live(id) is some(number) {
       set.disarm(Script.ids[number])
@@ -173,6 +178,8 @@ fn signal_of(signal: ModelSignal) -> Signal {
     latest_due: Script.started_at + signal.latest_due * 1ms,
   }
 }
+
+fn first_delay(arming: Arming) -> Duration? { arming.first_delay.map(ticks => ticks * 1ms) }
 
 // One of the three newest timers that haven't been removed.
 fn pick_live(id: Id) -> Int? {

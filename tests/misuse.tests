@@ -57,6 +57,15 @@ test "an interval that isn't above zero panics" {
   })) fails tasks.StopReport { reason: :panic, .. }
 }
 
+test "a negative first delay panics" {
+  (first_delay, is_rearm) = (each(-1us, -1h), each(false, true))
+  sim.allow_panics(1)
+  expect tasks.isolated(() => timers.scope(set => {
+    timer = set.add(1s, (_, _) => {}, if is_rearm { 0s } else { first_delay })
+    if is_rearm { set.rearm(timer, 1s, first_delay) }
+  })) fails tasks.StopReport { reason: :panic, .. }
+}
+
 test "sets that run at the same time don't share timers" {
   ids = simulate(only: [], () => tasks.map([1s, 2s, 3s], interval => timers.scope(set => {
     timer = set.add(interval, (signal, own_set) => own_set.disarm(signal.timer))
