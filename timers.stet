@@ -25,6 +25,10 @@ pub type Interval = Duration where it > 0s
 // The time from arming to the first expiry. Check one that comes from outside with `FirstDelay.of`.
 pub type FirstDelay = Duration where it >= 0s
 
+// How many times a timer expires. Check one that comes from outside with `Count.of`, and deal with
+// its none before you arm the timer, since a count of none means forever.
+pub type Count = countdown.Count
+
 // Names a timer. It's never reused, and no other set has it.
 pub type TimerId { set_key: tasks.Notify, number: Int }
 
@@ -37,6 +41,8 @@ pub data Signal {
   // When the earliest and the latest of those were due, counting any beyond the cap.
   earliest_due: MonotonicTime,
   latest_due: MonotonicTime,
+  // The timer had no expiry to come when this was taken, so taking it disarmed the timer.
+  is_last: Bool,
 }
 
 // A handler may do I/O and wait. It's given the set, so it can change any timer, even its own.
@@ -80,13 +86,16 @@ pub fn scope<R: Owned, E>(body: scope fn(edit TimerSet) -> R fails E) -> R fails
 
 // Adds an armed timer, which expires after `first_delay`, and then at each whole interval. Without
 // a first delay, that's the interval. With one of 0s, its signal is now last in the pending queue.
+//
+// With a count, it expires only that many times, and is armed until its last signal is taken.
 pub fn TimerSet.add(
   edit self,
   interval: Interval,
   take handler: Handler,
   first_delay: FirstDelay? = none,
+  count: Count? = none,
 ) -> ignorable TimerId uses Clock {
-  claim @has_read_clock(old self) and @starts_now(result, interval, first_delay)
+  claim @has_read_clock(old self) and @starts_now(result, plan_of(interval, first_delay, count))
   claim @unreported(result) == expiries_at_once(first_delay)
   claim @has(result) and identical(@handler(result), handler)
   claim not (old self).has_issued(result) and @has_issued(result)
@@ -95,28 +104,32 @@ pub fn TimerSet.add(
   timer = TimerId { set_key: @key, number: @next_number }
   @next_number += 1
   @handlers[timer.number] = handler
-  @rearm(timer, interval, first_delay)
+  @rearm(timer, interval, first_delay, count)
   timer
 }
 
 // Restarts a timer, armed or not, as `add` starts one. A signal that's pending keeps its place and
 // its overruns, and a first delay of 0s adds one to those. To drop it, disarm the timer first.
+//
+// Nothing else is kept, so without a count it repeats forever. The expiries that a pending signal
+// already holds don't use up the new count.
 pub fn TimerSet.rearm(
   edit self,
   timer: TimerId,
   interval: Interval,
   first_delay: FirstDelay? = none,
+  count: Count? = none,
 ) uses Clock {
   require @has(timer)
 
-  claim @has_read_clock(old self) and @starts_now(timer, interval, first_delay)
+  claim @has_read_clock(old self) and @starts_now(timer, plan_of(interval, first_delay, count))
   claim @unreported(timer)
     == (old self).unreported_at(timer, @now()) + expiries_at_once(first_delay)
   claim if (old self).place_by(timer, @now()) is some(place) { @place_by(timer, @now()) == place }
   claim @differs_only_at(old self, timer) and @keeps_handler(old self, timer)
 
   @read_clock()
-  @schedule.arm(timer.number, Plan(interval.micros(), first_delay?.micros()))
+  @schedule.arm(timer.number, Plan(interval.micros(), first_delay?.micros(), count))
 }
 
 // Stops a timer until it's rearmed, and withdraws its pending signal, overruns and all.
@@ -172,7 +185,11 @@ internal fn TimerSet.take_signal(edit self) -> Signal? uses Clock {
   claim if result is some(signal) {
     @has(signal.timer)
       and @unreported(signal.timer) == 0
-      and @keeps_beat(old self, signal.timer)
+      and (if signal.is_last {
+        not @is_armed(signal.timer)
+      } else {
+        @keeps_beat(old self, signal.timer)
+      })
       and @keeps_handler(old self, signal.timer)
       and @differs_only_at(old self, signal.timer)
   }
@@ -184,6 +201,7 @@ internal fn TimerSet.take_signal(edit self) -> Signal? uses Clock {
     overrun: taken.report.overrun,
     earliest_due: @started_at + taken.report.earliest_due * 1us,
     latest_due: @started_at + taken.report.latest_due * 1us,
+    is_last: taken.is_last,
   }
 }
 
@@ -271,6 +289,7 @@ pub fn TimerSet.has(self, timer: TimerId) -> Bool {
   timer.set_key == @key and @handlers.has(timer.number)
 }
 
+// A timer that has used up its count is armed until its last signal is taken.
 pub fn TimerSet.is_armed(self, timer: TimerId) -> Bool {
   claim result == (@countdown(timer) is not none)
 
@@ -352,18 +371,12 @@ spec fn TimerSet.keeps_beat(self, before: TimerSet, timer: TimerId) -> Bool {
     and countdown.plan == earlier.plan
 }
 
-spec fn TimerSet.starts_now(
-  self,
-  timer: TimerId,
-  interval: Interval,
-  first_delay: FirstDelay?,
-) -> Bool {
-  @countdown(timer) is some(countdown)
-    and countdown.starts_at(@now(), plan_of(interval, first_delay))
+spec fn TimerSet.starts_now(self, timer: TimerId, plan: Plan) -> Bool {
+  @countdown(timer) is some(countdown) and countdown.starts_at(@now(), plan)
 }
 
-internal spec fn plan_of(interval: Interval, first_delay: FirstDelay?) -> Plan {
-  Plan { interval: interval.micros(), first_delay: (first_delay else interval).micros() }
+internal spec fn plan_of(interval: Interval, first_delay: FirstDelay?, count: Count?) -> Plan {
+  Plan { interval: interval.micros(), first_delay: (first_delay else interval).micros(), count }
 }
 
 spec fn expiries_at_once(first_delay: FirstDelay?) -> Int {

@@ -13,11 +13,13 @@ pub type Overrun = Int where 0 <= it <= max_overrun
 pub type Time = Int where 0 <= it <= 1 << 60
 pub type Period = Int where 1 <= it <= 1 << 60
 
-// What a timer was armed with.
-pub data Plan { interval: Period, first_delay: Time }
+pub type Count = Int where it >= 1
 
-pub fn Plan.new(interval: Period, first_delay: Time? = none) -> Plan {
-  Plan { interval, first_delay: first_delay else interval }
+// What a timer was armed with. Without a count, it repeats forever.
+pub data Plan { interval: Period, first_delay: Time, count: Count? }
+
+pub fn Plan.new(interval: Period, first_delay: Time? = none, count: Count? = none) -> Plan {
+  Plan { interval, first_delay: first_delay else interval, count }
 }
 
 pub type Countdown {
@@ -33,6 +35,9 @@ pub type Countdown {
     carried.report.overrun == min(carried.expiries.value - 1, max_overrun)
       and carried.report.earliest_due <= carried.report.latest_due <= @armed_at
   }
+
+  // It always has a signal to give, now or later.
+  claim @carried is not none or not @has_run_out(@counted_to)
 
 // Each first delay of zero adds an expiry, so their exact number has no limit. Only claims need it.
 type Carried { report: Report, turn: Int, expiries: ProofOnly<Total> }
@@ -66,18 +71,21 @@ pub fn Countdown.signal_at(self) -> Int {
 // Orders the signals of one instant. It's 0 for those that the clock posts.
 pub fn Countdown.turn(self) -> Int { @carried?.turn else 0 }
 
-// Reports on the pending signal, and starts the count again.
-pub fn Countdown.deliver(edit self, now: Time) -> Report {
-  require @counted_to <= now and @signal_at() <= now
+// Returns what's left once the pending signal is taken, or none if no expiry is to come.
+pub fn Countdown.delivered(self, now: Time) -> Countdown? {
+  require @counted_to <= now
 
-  claim result.overrun == min((old self).unreported(now) - 1, 2_147_483_647)
-  claim @counted_to == now and @unreported(now) == 0 and @signal_at() > now
-  claim @armed_at == old @armed_at and @plan == old @plan
+  claim (result is none) == @has_run_out(now)
+  claim if result is some(rest) {
+    rest.counted_to == now
+      and rest.unreported(now) == 0
+      and rest.signal_at() > now
+      and rest.armed_at == @armed_at
+      and rest.plan == @plan
+  }
 
-  report = @report(now)
-  @counted_to = now
-  @carried = none
-  report
+  if @count_due(now) == @plan.count { return none }
+  Countdown { ..self, counted_to: now, carried: none }
 }
 
 // Returns a countdown that starts now, and takes over any pending signal.
@@ -101,8 +109,11 @@ pub fn Countdown.rearmed(self, now: Time, plan: Plan, turn: Int) -> Countdown {
   Countdown { armed_at: now, plan, counted_to: now, carried }
 }
 
-fn Countdown.report(self, now: Time) -> Report {
+// What the pending signal would say if it were taken now.
+pub fn Countdown.report(self, now: Time) -> Report {
   require @counted_to <= now and @signal_at() <= now
+
+  claim result.overrun == min(@unreported(now) - 1, 2_147_483_647)
 
   (counted, due) = (@count_due(@counted_to), @count_due(now))
   if @carried is some(carried) {
@@ -124,7 +135,9 @@ fn Report.with_more(self, expiries: Int, latest_due: Time) -> Report {
 // How many of this arming's expiries are due by `time`.
 fn Countdown.count_due(self, time: Time) -> Int {
   first_due = @armed_at + @plan.first_delay
-  if time < first_due { 0 } else { (time - first_due) / @plan.interval + 1 }
+  if time < first_due { return 0 }
+  due = (time - first_due) / @plan.interval + 1
+  if @plan.count is some(count) { min(due, count) } else { due }
 }
 
 // The due time of the expiry that follows this many of this arming's.
@@ -134,9 +147,10 @@ fn Countdown.due_after(self, expiries: Int) -> Int {
 
 // The claims are written in these terms.
 
-// A timer expires after its first delay, and then at each whole interval.
+// A timer expires after its first delay, and then at each whole interval, up to its count.
 pub spec fn Plan.expiries_within(self, elapsed: Int) -> Int {
-  if elapsed < @first_delay { 0 } else { 1 + (elapsed - @first_delay) / @interval }
+  beats = if elapsed < @first_delay { 0 } else { 1 + (elapsed - @first_delay) / @interval }
+  if @count is some(count) and beats > count { count } else { beats }
 }
 
 pub spec fn Plan.expiries_at_once(self) -> Int {
@@ -145,6 +159,11 @@ pub spec fn Plan.expiries_at_once(self) -> Int {
 
 pub spec fn Countdown.expiries_between(self, after: Int, through: Int) -> Int {
   @plan.expiries_within(through - @armed_at) - @plan.expiries_within(after - @armed_at)
+}
+
+// No expiry is to come after `now`.
+pub spec fn Countdown.has_run_out(self, now: Int) -> Bool {
+  @plan.count is some(count) and @plan.expiries_within(now - @armed_at) == count
 }
 
 // The expiries since the last delivery.

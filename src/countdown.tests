@@ -1,3 +1,9 @@
+fn Countdown.deliver(edit self, now: Time) -> Report {
+  report = @report(now)
+  self = @delivered(now) else panic("an expiry is to come")
+  report
+}
+
 fn first_overrun(interval: Period, now: Time) -> Int {
   var countdown = Countdown(0, Plan(interval), 1)
   countdown.deliver(now).overrun
@@ -71,4 +77,18 @@ test "a first delay of zero adds an overrun, up to the cap, and keeps the signal
   var full = Countdown(0, Plan(4), 1).rearmed((1 << 40) + 1, Plan(10, 0), 2)
   expect full.deliver((1 << 40) + 1)
     == Report { overrun: max_overrun, earliest_due: 4, latest_due: (1 << 40) + 1 }
+}
+
+test "nothing is left after the last expiry is delivered, and no sooner" {
+  var countdown = Countdown(0, Plan(10, count: 3), 1)
+  expect countdown.deliver(29) == Report { overrun: 1, earliest_due: 10, latest_due: 20 }
+  now = each(30, 31, 40, 1 << 60)
+  expect countdown.report(now) == Report { overrun: 0, earliest_due: 30, latest_due: 30 }
+  expect countdown.delivered(now) is none
+}
+
+test "the largest count outlasts the clock" {
+  countdown = Countdown(0, Plan(1, 0, Int.max_value()), 1)
+  expect countdown.report(1 << 60).latest_due == 1 << 60
+  expect countdown.delivered(1 << 60)?.signal_at() == (1 << 60) + 1
 }

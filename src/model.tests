@@ -8,9 +8,15 @@ pub type Model {
   pub readonly pending: List<ModelSignal> = [],
 }
 
-data ModelTimer { interval: Int, left: Int }
+data ModelTimer { interval: Int, left: Int, expiries_left: Int? }
 
-pub data ModelSignal { id: Int, overrun: Int, earliest_due: Int, latest_due: Int }
+pub data ModelSignal {
+  id: Int,
+  overrun: Int,
+  earliest_due: Int,
+  latest_due: Int,
+  is_last: Bool = false,
+}
 
 pub fn Model.new() -> Model { Model {} }
 
@@ -19,6 +25,7 @@ pub fn Model.advance(edit self, reading: Int) {
     @now += 1
     for id in @armed.keys().sorted() {
       edit timer = @armed[id]
+      if timer.expiries_left == 0 { continue }
       timer.left -= 1
       if timer.left == 0 { @expire(id) }
     }
@@ -28,6 +35,7 @@ pub fn Model.advance(edit self, reading: Int) {
 fn Model.expire(edit self, id: Int) {
   edit timer = @armed[id]
   timer.left = timer.interval
+  timer.expiries_left = timer.expiries_left.map(count => count - 1)
   match @pending.find_where(signal => signal.id == id) {
     some(at) => {
       @pending[at].overrun += 1
@@ -41,6 +49,7 @@ pub fn Model.arm(edit self, id: Int, arming: Arming) {
   @armed[id] = ModelTimer {
     interval: arming.interval,
     left: arming.first_delay else arming.interval,
+    expiries_left: arming.count,
   }
 
   if arming.first_delay == 0 { @expire(id) }
@@ -52,7 +61,11 @@ pub fn Model.disarm(edit self, id: Int) {
 }
 
 pub fn Model.take_signal(edit self) -> ModelSignal? {
-  if @pending.is_empty() { none } else { @pending.remove(0) }
+  if @pending.is_empty() { return none }
+  signal = @pending.remove(0)
+  is_last = @armed[signal.id].expiries_left == 0
+  if is_last { @disarm(signal.id) }
+  ModelSignal { ..signal, is_last }
 }
 
 pub fn Model.is_armed(self, id: Int) -> Bool { @armed.has(id) }
@@ -67,6 +80,7 @@ pub fn Model.ticks_to_signal(self) -> Int? {
 pub type Id = Int where 0 <= it < 3
 pub type ShortPeriod = Int where 1 <= it <= 6
 pub type ShortDelay = Int where 0 <= it <= 8
+pub type SmallCount = Int where 1 <= it <= 4
 pub type Shift = Int where -8 <= it <= 16
 
-pub data Arming { interval: ShortPeriod, first_delay: ShortDelay? }
+pub data Arming { interval: ShortPeriod, first_delay: ShortDelay?, count: SmallCount? }

@@ -29,7 +29,7 @@ pub type Schedule {
       and queue_key(entry.key.2, countdown) == entry.key
   }
 
-pub data Delivery { id: Int, report: Report }
+pub data Delivery { id: Int, report: Report, is_last: Bool }
 
 pub fn Schedule.new() -> Schedule {
   claim result.now == 0 and every id: Int { not result.is_armed(id) }
@@ -71,7 +71,7 @@ pub fn Schedule.disarm(edit self, id: Int) {
 }
 
 // Takes the signal that was posted first, if any is pending. A tie goes to the lower turn, and
-// then to the lower id.
+// then to the lower id. A timer is disarmed when its last signal is taken.
 pub fn Schedule.take_signal(edit self) -> Delivery? {
   claim if result is none {
     identical(self, old self) and every id: Int { @unreported(id) == 0 }
@@ -83,8 +83,14 @@ pub fn Schedule.take_signal(edit self) -> Delivery? {
       and @differs_only_at(old self, signal.id)
   }
 
-  // The timer's later expiries don't move.
   claim if result is some(signal) {
+    (old self).countdown(signal.id) is some(before)
+      and signal.is_last == before.has_run_out(@now)
+      and signal.is_last != @is_armed(signal.id)
+  }
+
+  // The timer's later expiries don't move.
+  claim if result is some(signal) and not signal.is_last {
     (old self).countdown(signal.id) is some(before)
       and @countdown(signal.id) is some(after)
       and after.armed_at == before.armed_at
@@ -101,10 +107,10 @@ pub fn Schedule.take_signal(edit self) -> Delivery? {
   (signal_at, _, id) = (try @queue.first()).key
   if signal_at > @now { return none }
 
-  var countdown = @remove(id) else panic("a timer in the queue is armed")
-  report = countdown.deliver(@now)
-  @insert(id, countdown)
-  Delivery { id, report }
+  taken = @remove(id) else panic("a timer in the queue is armed")
+  rest = taken.delivered(@now)
+  if rest is some(countdown) { @insert(id, countdown) }
+  Delivery { id, report: taken.report(@now), is_last: rest is none }
 }
 
 pub fn Schedule.is_armed(self, id: Int) -> Bool { @countdowns.has(id) }

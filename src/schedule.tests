@@ -77,7 +77,7 @@ test "a schedule agrees with a model that counts every tick" (
   for step in List.filled_by(3, id => Step.arm(id, first_armings[id])) + steps {
     match step {
       :arm(id, arming) => {
-        schedule.arm(id, Plan(arming.interval, arming.first_delay))
+        schedule.arm(id, Plan(arming.interval, arming.first_delay, arming.count))
         model.arm(id, arming)
       }
       :disarm(id) => {
@@ -105,6 +105,6 @@ test "a schedule agrees with a model that counts every tick" (
 }
 
 fn delivery_of(signal: ModelSignal) -> Delivery {
-  ModelSignal { id, overrun, earliest_due, latest_due } = signal
-  Delivery { id, report: Report { overrun, earliest_due, latest_due } }
+  ModelSignal { id, overrun, earliest_due, latest_due, is_last } = signal
+  Delivery { id, report: Report { overrun, earliest_due, latest_due }, is_last }
 }

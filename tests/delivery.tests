@@ -38,6 +38,7 @@ test "an overrun is reported once, to the timer's own handler" {
       overrun: 4,
       earliest_due: start + 100ms,
       latest_due: start + 500ms,
+      is_last: false,
     }
 
     deliver_all(edit set)

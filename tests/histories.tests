@@ -102,6 +102,7 @@ fn take_step(edit set: TimerSet, step: Step) {
         arming.interval * 1ms,
         (signal, own_set) => handle(edit own_set, number, signal),
         first_delay(arming),
+        arming.count,
       )
 
       expect not Script.ids.has(timer)
@@ -111,7 +112,7 @@ fn take_step(edit set: TimerSet, step: Step) {
       Script.model.arm(number, arming)
     }
     :rearm(id, arming) => if pick_live(id) is some(number) {
-      set.rearm(Script.ids[number], arming.interval * 1ms, first_delay(arming))
+      set.rearm(Script.ids[number], arming.interval * 1ms, first_delay(arming), arming.count)
       advance_model()
       Script.model.arm(number, arming)
     }
@@ -165,6 +166,7 @@ fn check_deliver(edit set: TimerSet) {
 
 fn handle(edit set: TimerSet, number: Int, signal: Signal) {
   expect Script.owed.take().map(signal_of) == signal and signal.timer == Script.ids[number]
+  expect set.has(signal.timer) and set.is_armed(signal.timer) != signal.is_last
   is_failure = play(edit set)
   Script.has_handler_failed = is_failure
   if is_failure { fail error.unavailable() }
@@ -176,6 +178,7 @@ fn signal_of(signal: ModelSignal) -> Signal {
     overrun: signal.overrun,
     earliest_due: Script.started_at + signal.earliest_due * 1ms,
     latest_due: Script.started_at + signal.latest_due * 1ms,
+    is_last: signal.is_last,
   }
 }
 

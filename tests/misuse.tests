@@ -66,6 +66,15 @@ test "a negative first delay panics" {
   })) fails tasks.StopReport { reason: :panic, .. }
 }
 
+test "a count below one panics" {
+  (count, is_rearm) = (each(0, -1), each(false, true))
+  sim.allow_panics(1)
+  expect tasks.isolated(() => timers.scope(set => {
+    timer = set.add(1s, (_, _) => {}, count: if is_rearm { 1 } else { count })
+    if is_rearm { set.rearm(timer, 1s, count: count) }
+  })) fails tasks.StopReport { reason: :panic, .. }
+}
+
 test "sets that run at the same time don't share timers" {
   ids = simulate(only: [], () => tasks.map([1s, 2s, 3s], interval => timers.scope(set => {
     timer = set.add(interval, (signal, own_set) => own_set.disarm(signal.timer))

@@ -1,7 +1,7 @@
 // First delays and counts. Times are from when the test began.
 import clock
 import tasks
-import timers { FakeClock, FirstDelay, Signal, TimerId }
+import timers { Count, FakeClock, FirstDelay, Signal, TimerId }
 
 // Handlers record here when they ran, and with what signal.
 port Heard {
@@ -23,8 +23,20 @@ fn start_clock() { Heard.start = Clock.monotonic() }
 
 fn jump_to(time: Duration) { FakeClock.jump(time - clock.since(Heard.start)) }
 
-fn signal_of(timer: TimerId, overrun: Int, earliest: Duration, latest: Duration) -> Signal {
-  Signal { timer, overrun, earliest_due: Heard.start + earliest, latest_due: Heard.start + latest }
+fn signal_of(
+  timer: TimerId,
+  overrun: Int,
+  earliest: Duration,
+  latest: Duration,
+  is_last: Bool = false,
+) -> Signal {
+  Signal {
+    timer,
+    overrun,
+    earliest_due: Heard.start + earliest,
+    latest_due: Heard.start + latest,
+    is_last,
+  }
 }
 
 test "first delays stagger two timers, and one of zero polls at once" {
@@ -64,4 +76,81 @@ test "ten staggered sensors don't cost a gauge any redraws" {
   expect Heard.calls.size == 50 and Heard.calls.all(call => call.1.overrun == 0)
 }
 
+test "a late one-shot has no overrun, and the loop ends once it's delivered" {
+  start_clock()
+  timers.scope(set => {
+    timer = set.add(750ms, count: 1, (signal, own_set) => {
+      expect own_set.has(signal.timer) and not own_set.is_armed(signal.timer)
+      Heard.note(signal)
+    })
+
+    jump_to(5s)
+    set.run()
+    expect Heard.calls == [(5s, signal_of(timer, 0, 750ms, 750ms, is_last: true))]
+  })
+}
+
+test "the expiries that a signal holds at a rearm don't use up the new count" {
+  start_clock()
+  timers.scope(set => {
+    timer = set.add(100ms, (_, _) => {}, count: 3)
+    jump_to(350ms)
+    set.rearm(timer, 1s, first_delay: 0s, count: 2)
+    expect set.deliver() == signal_of(timer, 3, 100ms, 350ms)
+    expect set.deliver() is none
+    jump_to(1350ms)
+    expect set.deliver() == signal_of(timer, 0, 1350ms, 1350ms, is_last: true)
+  })
+}
+
+test "a rearm keeps neither the count nor the first delay, even after the last signal" {
+  start_clock()
+  timers.scope(set => {
+    timer = set.add(100ms, (_, _) => {}, first_delay: 0s, count: 1)
+    is_taken = each(false, true)
+    if is_taken { expect set.deliver()?.is_last == true }
+    set.rearm(timer, 1s)
+    if not is_taken { expect set.deliver() == signal_of(timer, 0, 0s, 0s) }
+    jump_to(1m)
+    expect set.deliver() == signal_of(timer, 59, 1s, 1m)
+  })
+}
+
+test "while the clock is behind, a first delay of zero is due at the latest time that was read" {
+  start_clock()
+  timers.scope(set => {
+    jump_to(1s)
+    expect set.deliver() is none
+    jump_to(400ms)
+    timer = set.add(100ms, (_, _) => {}, first_delay: 0s, count: 2)
+    expect set.is_pending(timer) and set.deliver() == signal_of(timer, 0, 1s, 1s)
+    jump_to(1099ms)
+    expect not set.is_pending(timer) and set.deliver() is none
+    jump_to(1100ms)
+    expect set.deliver() == signal_of(timer, 0, 1100ms, 1100ms, is_last: true)
+  })
+}
+
+test "expiries beyond the cap use up the count, and the due times cover them" {
+  start_clock()
+  timers.scope(set => {
+    timer = set.add(1us, (_, _) => {}, first_delay: 0s, count: 3_000_000_000)
+    jump_to(1h)
+    expect set.deliver() == signal_of(timer, 2_147_483_647, 0s, 3000s - 1us, is_last: true)
+    expect set.deliver() is none
+  })
+}
+
+test "disarming withdraws a last signal" {
+  start_clock()
+  timers.scope(set => {
+    timer = set.add(100ms, (signal, _) => Heard.note(signal), count: 1)
+    jump_to(200ms)
+    expect set.is_pending(timer) and set.is_armed(timer)
+    set.disarm(timer)
+    expect set.deliver() is none and set.wait() == :none_armed and Heard.calls == []
+  })
+}
+
 expect FirstDelay.of(-1us) is none and FirstDelay.of(0s) == 0s
+expect Count.of(0) is none and Count.of(1) == 1
