@@ -45,6 +45,15 @@ pub data Signal {
   is_last: Bool,
 }
 
+// What's ahead for an armed timer. The expiries that its pending signal holds are behind it.
+pub data Status {
+  interval: Interval,
+  // This is none if no expiry is to come.
+  time_to_expiry: Duration?,
+  // This is none if there's no limit.
+  expiries_to_come: Int?,
+}
+
 // A handler may do I/O and wait. It's given the set, so it can change any timer, even its own.
 pub type Handler = later fn(Signal, edit TimerSet) fails error.Error
 
@@ -302,6 +311,21 @@ pub fn TimerSet.is_pending(edit self, timer: TimerId) -> Bool uses Clock {
 
   @read_clock()
   @has(timer) and @schedule.is_pending(timer.number)
+}
+
+// Returns none if the timer isn't armed, or isn't in the set.
+pub fn TimerSet.status(edit self, timer: TimerId) -> Status? uses Clock {
+  claim @has_read_clock(old self) and @keeps_timers(old self)
+  claim (result is not none) == @is_armed(timer)
+
+  @read_clock()
+  if not @has(timer) { return none }
+  countdown = try @schedule.countdown(timer.number)
+  Status {
+    interval: countdown.plan.interval * 1us,
+    time_to_expiry: countdown.time_to_expiry(@schedule.now).map(micros => micros * 1us),
+    expiries_to_come: countdown.expiries_to_come(@schedule.now),
+  }
 }
 
 fn TimerSet.read_clock(edit self) { @schedule.advance(Clock.monotonic() - @started_at) }

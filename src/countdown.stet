@@ -84,7 +84,7 @@ pub fn Countdown.delivered(self, now: Time) -> Countdown? {
       and rest.plan == @plan
   }
 
-  if @count_due(now) == @plan.count { return none }
+  if @expiries_to_come(now) == 0 { return none }
   Countdown { ..self, counted_to: now, carried: none }
 }
 
@@ -126,6 +126,14 @@ pub fn Countdown.report(self, now: Time) -> Report {
     earliest_due: @due_after(counted),
     latest_due: @due_after(due - 1),
   }
+}
+
+// This is none if there's no limit.
+pub fn Countdown.expiries_to_come(self, now: Time) -> Int? { (try @plan.count) - @count_due(now) }
+
+// The time to the first expiry after `now`, or none if the timer has run out.
+pub fn Countdown.time_to_expiry(self, now: Time) -> Int? {
+  if @expiries_to_come(now) == 0 { none } else { @due_after(@count_due(now)) - now }
 }
 
 fn Report.with_more(self, expiries: Int, latest_due: Time) -> Report {

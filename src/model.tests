@@ -8,7 +8,7 @@ pub type Model {
   pub readonly pending: List<ModelSignal> = [],
 }
 
-data ModelTimer { interval: Int, left: Int, expiries_left: Int? }
+pub data ModelTimer { interval: Int, left: Int, expiries_left: Int? }
 
 pub data ModelSignal {
   id: Int,
@@ -67,6 +67,8 @@ pub fn Model.take_signal(edit self) -> ModelSignal? {
   if is_last { @disarm(signal.id) }
   ModelSignal { ..signal, is_last }
 }
+
+pub fn Model.timer(self, id: Int) -> ModelTimer? { @armed.get(id) }
 
 pub fn Model.is_armed(self, id: Int) -> Bool { @armed.has(id) }
 

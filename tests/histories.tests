@@ -6,9 +6,9 @@
 // one.
 import clock
 import error
-import timers { FakeClock, Signal, TimerId, TimerSet }
+import timers { FakeClock, Signal, Status, TimerId, TimerSet }
 
-import ../src/model { Arming, Id, Model, ModelSignal, Shift, ShortPeriod }
+import ../src/model { Arming, Id, Model, ModelSignal, ModelTimer, Shift, ShortPeriod }
 
 type Step =
   | add(Arming)
@@ -17,6 +17,7 @@ type Step =
   | remove(Id)
   | move_clock(Shift)
   | ask_pending(Id)
+  | ask_status(Id)
   | ask_time
   | wait
   | deliver
@@ -130,6 +131,10 @@ fn take_step(edit set: TimerSet, step: Step) {
       advance_model()
       expect set.is_pending(Script.ids[number]) == Script.model.is_pending(number)
     }
+    :ask_status(number) => {
+      advance_model()
+      expect set.status(Script.ids[number]) == Script.model.timer(number).map(status_of)
+    }
     :ask_time => {
       advance_model()
       expect set.time_to_signal() == Script.model.ticks_to_signal().map(ticks => ticks * 1ms)
@@ -179,6 +184,14 @@ fn signal_of(signal: ModelSignal) -> Signal {
     earliest_due: Script.started_at + signal.earliest_due * 1ms,
     latest_due: Script.started_at + signal.latest_due * 1ms,
     is_last: signal.is_last,
+  }
+}
+
+fn status_of(timer: ModelTimer) -> Status {
+  Status {
+    interval: timer.interval * 1ms,
+    time_to_expiry: if timer.expiries_left == 0 { none } else { timer.left * 1ms },
+    expiries_to_come: timer.expiries_left,
   }
 }
 
