@@ -2,14 +2,15 @@
 //
 // A delivery is a `take_signal`, followed by whatever steps its handler takes. So a list of steps
 // covers handlers that change timers, deliver or fail. The clock may give any reading at any step.
-import ./timers { Handler, Interval, Signal, TimerId, TimerSet }
+import ./timers { Count, FirstDelay, Handler, Interval, Signal, TimerId, TimerSet }
 
 pub type Step =
-  | add(Interval)
-  | rearm(TimerId, Interval)
+  | add(Interval, FirstDelay?, Count?)
+  | rearm(TimerId, Interval, FirstDelay?, Count?)
   | disarm(TimerId)
   | remove(TimerId)
   | ask_pending(TimerId)
+  | ask_status(TimerId)
   | ask_time
   | wait
   | take_signal
@@ -29,7 +30,7 @@ pub fn is_heard_after_disarming(
   for step in steps {
     invariant set.has_issued(timer) and set.countdown(timer) is none
 
-    if step is :rearm(armed, _) and armed == timer { break }
+    if step is :rearm(armed, ..) and armed == timer { break }
     if apply(edit set, step, handler)?.timer == timer { return true }
   }
 
@@ -58,24 +59,28 @@ pub fn is_heard_after_removing(
 }
 
 // Until the clock passes the latest time that it has shown, a timer gives one signal at most, and
-// only if that was already pending. Arming and disarming make no difference.
+// only if that was already pending. Arming and disarming make no difference, except that each first
+// delay of zero may give one more.
 pub fn count_signals_without_progress(
   edit set: TimerSet,
   timer: TimerId,
   steps: [Step],
   take handler: Handler,
 ) -> Int {
-  claim if has_no_progress(old set) { result <= min((old set).unreported(timer), 1) }
+  claim if has_no_progress(old set) {
+    result <= min((old set).unreported(timer), 1) + count_zero_delays(steps, timer)
+  }
 
   var count = 0
-  for step in steps {
+  for at, step in steps {
     invariant every reading: MonotonicTime {
       set.time_after(reading) == max(set.now(), (old set).time_after(reading))
     }
 
     invariant if has_no_progress(old set) {
       set.now() == (old set).now()
-        and count + min(set.unreported(timer), 1) <= min((old set).unreported(timer), 1)
+        and count + min(set.unreported(timer), 1)
+          <= min((old set).unreported(timer), 1) + count_zero_delays(steps[..at], timer)
     }
 
     if apply(edit set, step, handler)?.timer == timer { count += 1 }
@@ -84,44 +89,56 @@ pub fn count_signals_without_progress(
   count
 }
 
+// Any `add` is counted, since it may be the one that makes this timer.
+spec fn count_zero_delays(steps: [Step], timer: TimerId) -> Int {
+  steps.count(
+    step => step is :add(_, 0s, _) or (step is :rearm(armed, _, 0s, _) and armed == timer)
+  )
+}
+
 // No reading so far has been later than the set's time at the start.
 spec fn has_no_progress(start: TimerSet) -> Bool {
   every Clock.monotonic() returned reading { start.time_after(reading) == start.now() }
 }
 
-// The ticks that a timer reports, with those still pending, are the whole intervals since it was
-// armed, whatever the clock and the other timers do. Only a signal that's at the cap leaves any
+// The ticks that a timer reports, with those still pending, are those that have come due since it
+// was armed, whatever the clock and the other timers do. Only a signal that's at the cap leaves any
 // out, so there this gives none.
 pub fn count_ticks(
   edit set: TimerSet,
   timer: TimerId,
   interval: Interval,
+  first_delay: FirstDelay?,
+  count: Count?,
   steps: [Step],
   take handler: Handler,
 ) -> Int? {
   require set.has(timer)
 
+  spec plan = timers.plan_of(interval, first_delay, count)
+
   claim if result is some(ticks) {
     any Clock.monotonic() returned start {
-      ticks + set.unreported(timer) == (set.now() - (old set).time_after(start)) / interval.micros()
+      ticks + set.unreported(timer) == plan.expiries_within(set.now() - (old set).time_after(start))
     }
   }
 
   set.disarm(timer)
-  set.rearm(timer, interval)
+  set.rearm(timer, interval, first_delay, count)
   spec armed_at = set.now()
   var ticks = 0
   for step in steps {
     // So `add` can't restart this timer. Without this, the proof needs a long search.
     invariant set.has_issued(timer)
 
-    invariant set.countdown(timer) is some(countdown)
-      and countdown.armed_at == armed_at
-      and countdown.plan.interval == interval.micros()
+    invariant match set.countdown(timer) {
+      some(countdown) => countdown.armed_at == armed_at and countdown.plan == plan
+      none => ticks == count
+    }
 
-    invariant ticks + set.unreported(timer) == (set.now() - armed_at) / interval.micros()
+    invariant ticks + set.unreported(timer) == plan.expiries_within(set.now() - armed_at)
 
-    if step is :rearm(changed, _) | :disarm(changed) | :remove(changed) and changed == timer {
+    if step is :rearm(changed, ..) | :disarm(changed) | :remove(changed) and changed == timer {
       break
     }
 
@@ -135,7 +152,7 @@ pub fn count_ticks(
 }
 
 // No timer can starve another. While one's signal waits in the queue, another is heard from once at
-// most, however fast it is and however often it's rearmed.
+// most, however fast it is and however often it's rearmed, with any first delay.
 pub fn count_signals_ahead(
   edit set: TimerSet,
   waiting: TimerId,
@@ -151,7 +168,7 @@ pub fn count_signals_ahead(
   var count = 0
   for step in steps {
     invariant set.place_by(waiting, set.now()) == posted and posted.0 <= set.now()
-    invariant count <= 1
+    invariant count == 0 or (count == 1 and other != waiting)
     invariant if count == 1 and set.countdown(other) is some(countdown) {
       (countdown.signal_at(), countdown.turn()) > posted
     }
@@ -168,11 +185,14 @@ pub fn count_signals_ahead(
 // A call on a timer that the set doesn't have would panic, so it's skipped.
 fn apply(edit set: TimerSet, step: Step, take handler: Handler) -> Signal? {
   match step {
-    :add(interval) => set.add(interval, handler)
-    :rearm(timer, interval) => if set.has(timer) { set.rearm(timer, interval) }
+    :add(interval, first_delay, count) => set.add(interval, handler, first_delay, count)
+    :rearm(timer, interval, first_delay, count) => if set.has(timer) {
+      set.rearm(timer, interval, first_delay, count)
+    }
     :disarm(timer) => if set.has(timer) { set.disarm(timer) }
     :remove(timer) => if set.has(timer) { set.remove(timer) }
     :ask_pending(timer) => _ = set.is_pending(timer)
+    :ask_status(timer) => _ = set.status(timer)
     :ask_time => _ = set.time_to_signal()
     :wait => _ = set.wait()
     :take_signal => return set.take_signal()

@@ -105,7 +105,7 @@ pub fn TimerSet.add(
   count: Count? = none,
 ) -> ignorable TimerId uses Clock {
   claim @has_read_clock(old self) and @starts_now(result, plan_of(interval, first_delay, count))
-  claim @unreported(result) == expiries_at_once(first_delay)
+  claim @unreported(result) == expiries_at_once(first_delay) and @queues_last(old self, result)
   claim @has(result) and identical(@handler(result), handler)
   claim not (old self).has_issued(result) and @has_issued(result)
   claim @differs_only_at(old self, result)
@@ -134,7 +134,11 @@ pub fn TimerSet.rearm(
   claim @has_read_clock(old self) and @starts_now(timer, plan_of(interval, first_delay, count))
   claim @unreported(timer)
     == (old self).unreported_at(timer, @now()) + expiries_at_once(first_delay)
-  claim if (old self).place_by(timer, @now()) is some(place) { @place_by(timer, @now()) == place }
+  claim match (old self).place_by(timer, @now()) {
+    some(place) => @place_by(timer, @now()) == place
+    none => @queues_last(old self, timer)
+  }
+
   claim @differs_only_at(old self, timer) and @keeps_handler(old self, timer)
 
   @read_clock()
@@ -388,11 +392,21 @@ spec fn TimerSet.is_next_signal(self, next: Signal?, time: Int) -> Bool {
     }
 }
 
+// If a timer's signal is pending, it's behind all that were, even those of the same instant.
+// Otherwise the clock will post it, and it takes no turn, so a tie goes by the timers' numbers.
+spec fn TimerSet.queues_last(self, before: TimerSet, timer: TimerId) -> Bool {
+  own = @place_by(timer, @now()) else return @countdown(timer)?.turn() == 0
+  every other: TimerId {
+    if before.place_by(other, @now()) is some(place) { place < own }
+  }
+}
+
 spec fn TimerSet.keeps_beat(self, before: TimerSet, timer: TimerId) -> Bool {
   before.countdown(timer) is some(earlier)
     and @countdown(timer) is some(countdown)
     and countdown.armed_at == earlier.armed_at
     and countdown.plan == earlier.plan
+    and countdown.turn() == 0
 }
 
 spec fn TimerSet.starts_now(self, timer: TimerId, plan: Plan) -> Bool {

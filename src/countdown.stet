@@ -137,6 +137,8 @@ pub fn Countdown.time_to_expiry(self, now: Time) -> Int? {
 }
 
 fn Report.with_more(self, expiries: Int, latest_due: Time) -> Report {
+  proved require 1 <= expiries <= 1 << 61
+
   Report { ..self, overrun: min(@overrun + expiries, max_overrun), latest_due }
 }
 
@@ -150,6 +152,8 @@ fn Countdown.count_due(self, time: Time) -> Int {
 
 // The due time of the expiry that follows this many of this arming's.
 fn Countdown.due_after(self, expiries: Int) -> Int {
+  proved require 0 <= expiries * @plan.interval <= 1 << 61
+
   @armed_at + @plan.first_delay + expiries * @plan.interval
 }
 

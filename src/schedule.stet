@@ -55,6 +55,14 @@ pub fn Schedule.arm(edit self, id: Int, plan: Plan) {
   claim @countdown(id) is some(countdown) and countdown.starts_at(@now, plan)
   claim @unreported(id) == (old self).unreported(id) + plan.expiries_at_once()
   claim if (old self).is_pending(id) { @place(id) == (old self).place(id) }
+
+  // A signal that this posts goes behind all that are pending.
+  claim if not (old self).is_pending(id) and @place(id) is some(own) {
+    every other: Int {
+      if (old self).place(other) is some(place) { place < own }
+    }
+  }
+
   claim @differs_only_at(old self, id)
 
   @last_turn += 1
