@@ -74,6 +74,9 @@ pub unique type TimerSet {
   }
   claim every number, _ in @handlers { number < @next_number }
 
+  // The set's time is one that the clock can show, so a due time is never clamped.
+  claim @now() <= @time_of(MonotonicTime.distant_future())
+
   // Time never goes back, and an id stays used. `deliver` and `run` are left out because they hand
   // the set to a handler, which a proof can't see into.
   claim every method except [deliver, run] {
@@ -106,6 +109,7 @@ pub fn TimerSet.add(
 ) -> ignorable TimerId uses Clock {
   claim @has_read_clock(old self) and @starts_now(result, plan_of(interval, first_delay, count))
   claim @unreported(result) == expiries_at_once(first_delay) and @queues_last(old self, result)
+  claim if first_delay == 0s { @due_times(result, @now()) == (@now(), @now()) }
   claim @has(result) and identical(@handler(result), handler)
   claim not (old self).has_issued(result) and @has_issued(result)
   claim @differs_only_at(old self, result)
@@ -137,6 +141,12 @@ pub fn TimerSet.rearm(
   claim match (old self).place_by(timer, @now()) {
     some(place) => @place_by(timer, @now()) == place
     none => @queues_last(old self, timer)
+  }
+
+  // A signal's due times cover the expiries from before, and any that this causes.
+  claim if @due_times(timer, @now()) is some((earliest, latest)) {
+    before = (old self).due_times(timer, @now()) else (@now(), @now())
+    earliest == before.0 and latest == if first_delay == 0s { @now() } else { before.1 }
   }
 
   claim @differs_only_at(old self, timer) and @keeps_handler(old self, timer)
@@ -193,6 +203,11 @@ pub fn TimerSet.deliver(edit self) -> ignorable Signal? fails error.Error uses C
 internal fn TimerSet.take_signal(edit self) -> Signal? uses Clock {
   claim @has_read_clock(old self) and (old self).is_next_signal(result, @now())
   claim if result is none { @keeps_timers(old self) }
+
+  // No signal comes before it's due.
+  claim if result is some(signal) {
+    signal.earliest_due <= signal.latest_due and @time_of(signal.latest_due) <= @now()
+  }
 
   // The count starts again, and the timer's later expiries don't move.
   claim if result is some(signal) {
@@ -321,6 +336,15 @@ pub fn TimerSet.is_pending(edit self, timer: TimerId) -> Bool uses Clock {
 pub fn TimerSet.status(edit self, timer: TimerId) -> Status? uses Clock {
   claim @has_read_clock(old self) and @keeps_timers(old self)
   claim (result is not none) == @is_armed(timer)
+  claim if result is some(status) and @countdown(timer) is some(countdown) {
+    so_far = countdown.plan.expiries_within(@now() - countdown.armed_at)
+    status.interval.micros() == countdown.plan.interval
+      and status.expiries_to_come == countdown.plan.count.map(count => count - so_far)
+      and match status.time_to_expiry {
+        some(delay) => countdown.next_expires_at(@now(), @now() + delay.micros())
+        none => status.expiries_to_come == 0
+      }
+  }
 
   @read_clock()
   if not @has(timer) { return none }
@@ -345,7 +369,11 @@ internal spec fn TimerSet.has_read_clock(self, before: TimerSet) -> Bool {
 }
 
 internal spec fn TimerSet.time_after(self, reading: MonotonicTime) -> Int {
-  max(@now(), (reading - @started_at).micros())
+  max(@now(), @time_of(reading))
+}
+
+internal spec fn TimerSet.time_of(self, reading: MonotonicTime) -> Int {
+  (reading - @started_at).micros()
 }
 
 // Whether `add` has returned this id, even if the timer has since been removed.
@@ -379,12 +407,25 @@ internal spec fn TimerSet.place_by(self, timer: TimerId, time: Int) -> (Int, Int
   }
 }
 
+// When the earliest and the latest expiries of a timer's signal were due, or none if it isn't
+// pending by `time`.
+internal spec fn TimerSet.due_times(self, timer: TimerId, time: Int) -> (Int, Int)? {
+  if @countdown(timer) is some(countdown) and countdown.unreported(time) > 0 {
+    (countdown.signal_at(), countdown.latest_expiry(time))
+  } else {
+    none
+  }
+}
+
 // Whether this is what a delivery at `time` has to give: none if no timer has expired, and
 // otherwise the oldest signal, whose overrun is its timer's expiries minus one, up to the cap.
 spec fn TimerSet.is_next_signal(self, next: Signal?, time: Int) -> Bool {
   signal = next else return every timer: TimerId { @unreported_at(timer, time) == 0 }
   posted = @place_by(signal.timer, time) else return false
   signal.overrun == min(@unreported_at(signal.timer, time) - 1, 2_147_483_647)
+    and @due_times(signal.timer, time)
+      == (@time_of(signal.earliest_due), @time_of(signal.latest_due))
+    and @countdown(signal.timer)?.has_run_out(time) == signal.is_last
     and every other: TimerId {
       if @place_by(other, time) is some(later) {
         (posted, signal.timer.number) <= (later, other.number)

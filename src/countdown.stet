@@ -51,6 +51,8 @@ pub data Report { overrun: Overrun, earliest_due: Time, latest_due: Time }
 pub fn Countdown.new(now: Time, plan: Plan, turn: Int) -> Countdown {
   claim result.starts_at(now, plan) and result.unreported(now) == plan.expiries_at_once()
   claim result.turn() == if plan.first_delay == 0 { turn } else { 0 }
+  claim result.signal_at() == now + plan.first_delay
+  claim if plan.first_delay == 0 { result.latest_expiry(now) == now }
 
   if plan.first_delay > 0 { return Countdown { armed_at: now, plan, counted_to: now } }
   report = Report { overrun: 0, earliest_due: now, latest_due: now }
@@ -98,6 +100,10 @@ pub fn Countdown.rearmed(self, now: Time, plan: Plan, turn: Int) -> Countdown {
     result.signal_at() == @signal_at() and result.turn() == @turn()
   }
 
+  claim if result.unreported(now) > 0 {
+    result.latest_expiry(now) == if plan.first_delay == 0 { now } else { @latest_expiry(now) }
+  }
+
   if @signal_at() > now { return Countdown(now, plan, turn) }
   report = if plan.first_delay == 0 { @report(now).with_more(1, now) } else { @report(now) }
   carried = Carried {
@@ -114,6 +120,8 @@ pub fn Countdown.report(self, now: Time) -> Report {
   require @counted_to <= now and @signal_at() <= now
 
   claim result.overrun == min(@unreported(now) - 1, 2_147_483_647)
+  claim result.earliest_due == @signal_at() and result.latest_due == @latest_expiry(now)
+  claim result.earliest_due <= result.latest_due <= now
 
   (counted, due) = (@count_due(@counted_to), @count_due(now))
   if @carried is some(carried) {
@@ -129,10 +137,19 @@ pub fn Countdown.report(self, now: Time) -> Report {
 }
 
 // This is none if there's no limit.
-pub fn Countdown.expiries_to_come(self, now: Time) -> Int? { (try @plan.count) - @count_due(now) }
+pub fn Countdown.expiries_to_come(self, now: Time) -> Int? {
+  claim result == @plan.count.map(count => count - @plan.expiries_within(now - @armed_at))
+
+  (try @plan.count) - @count_due(now)
+}
 
 // The time to the first expiry after `now`, or none if the timer has run out.
 pub fn Countdown.time_to_expiry(self, now: Time) -> Int? {
+  require @counted_to <= now
+
+  claim (result is none) == @has_run_out(now)
+  claim if result is some(delay) { 1 <= delay <= 1 << 60 and @next_expires_at(now, now + delay) }
+
   if @expiries_to_come(now) == 0 { none } else { @due_after(@count_due(now)) - now }
 }
 
@@ -176,6 +193,20 @@ pub spec fn Countdown.expiries_between(self, after: Int, through: Int) -> Int {
 // No expiry is to come after `now`.
 pub spec fn Countdown.has_run_out(self, now: Int) -> Bool {
   @plan.count is some(count) and @plan.expiries_within(now - @armed_at) == count
+}
+
+// Just one expiry falls after `now` and by `time`, and it's at `time`.
+pub spec fn Countdown.next_expires_at(self, now: Int, time: Int) -> Bool {
+  @expiries_between(now, time - 1) == 0 and @expiries_between(now, time) == 1
+}
+
+// When the latest of the unreported expiries was due, if there are any.
+pub spec fn Countdown.latest_expiry(self, now: Int) -> Int {
+  if @carried is some(carried) and @expiries_between(@counted_to, now) == 0 {
+    return carried.report.latest_due
+  }
+
+  @armed_at + @plan.first_delay + (@plan.expiries_within(now - @armed_at) - 1) * @plan.interval
 }
 
 // The expiries since the last delivery.

@@ -95,6 +95,9 @@ pub fn Schedule.take_signal(edit self) -> Delivery? {
     (old self).countdown(signal.id) is some(before)
       and signal.is_last == before.has_run_out(@now)
       and signal.is_last != @is_armed(signal.id)
+      and signal.report.earliest_due == before.signal_at()
+      and signal.report.latest_due == before.latest_expiry(@now)
+      and signal.report.earliest_due <= signal.report.latest_due <= @now
   }
 
   // The timer's later expiries don't move.
