@@ -3,6 +3,7 @@
 // A delivery is a `take_signal`, followed by whatever steps its handler takes. So a list of steps
 // covers handlers that change timers, deliver or fail. The clock may give any reading at any step.
 import ./timers { Count, FirstDelay, Handler, Interval, Signal, TimerId, TimerSet }
+import ./src/countdown { Plan }
 
 pub type Step =
   | add(Interval, FirstDelay?, Count?)
@@ -149,6 +150,100 @@ pub fn count_ticks(
   }
 
   ticks
+}
+
+pub data Tally { ticks: Int = 0, has_reached_cap: Bool = false, has_heard_last: Bool = false }
+
+// A timer with a count never expires more often than that. Left alone, it's armed until its last
+// signal, and by then its signals account for the whole count, unless one was at the cap.
+pub fn tally_counted_timer(
+  edit set: TimerSet,
+  timer: TimerId,
+  interval: Interval,
+  first_delay: FirstDelay?,
+  count: Count,
+  steps: [Step],
+  take handler: Handler,
+) -> Tally {
+  require set.has(timer)
+
+  claim result.ticks + set.unreported(timer) <= count
+  claim set.is_armed(timer) != result.has_heard_last
+  claim result.has_reached_cap or result.has_heard_last == (result.ticks == count)
+
+  spec plan = timers.plan_of(interval, first_delay, count)
+  set.disarm(timer)
+  set.rearm(timer, interval, first_delay, count)
+  spec armed_at = set.now()
+  var tally = Tally {}
+  for step in steps {
+    spec expired = plan.expiries_within(set.now() - armed_at)
+
+    invariant set.has_issued(timer)
+    invariant match set.countdown(timer) {
+      some(countdown) =>
+        not tally.has_heard_last and countdown.armed_at == armed_at and countdown.plan == plan
+      none => tally.has_heard_last and expired == count
+    }
+
+    invariant tally.ticks + set.unreported(timer) <= expired
+    invariant tally.has_reached_cap or tally.ticks + set.unreported(timer) == expired
+
+    if step is :rearm(changed, ..) | :disarm(changed) | :remove(changed) and changed == timer {
+      break
+    }
+
+    if apply(edit set, step, handler) is some(signal) and signal.timer == timer {
+      tally.ticks += signal.overrun + 1
+      tally.has_heard_last = signal.is_last
+      if signal.overrun == 2_147_483_647 { tally.has_reached_cap = true }
+    }
+  }
+
+  tally
+}
+
+// However a timer is rearmed, it never gives `time` as a due time, unless that's the time of one of
+// its armings, plus that one's first delay, plus whole intervals.
+pub fn is_reported_off_beat(
+  edit set: TimerSet,
+  timer: TimerId,
+  time: Int,
+  steps: [Step],
+  take handler: Handler,
+) -> ProofOnly<Bool> {
+  require set.has(timer)
+
+  claim not result
+
+  set.disarm(timer)
+  spec var is_planned = false
+  spec var is_reported = false
+  for step in steps {
+    invariant set.has_issued(timer)
+    invariant is_planned or not is_reported
+    invariant if not is_planned and set.countdown(timer) is some(countdown) {
+      not is_on_beat(time, countdown.armed_at, countdown.plan)
+        and not countdown.carries_due_time(time)
+    }
+
+    taken = apply(edit set, step, handler)
+    spec is_planned = is_planned
+      or (step is :rearm(armed, interval, first_delay, count)
+        and armed == timer
+        and is_on_beat(time, set.now(), timers.plan_of(interval, first_delay, count)))
+    spec is_reported = is_reported
+      or (taken is some(signal)
+        and signal.timer == timer
+        and (set.time_of(signal.earliest_due) == time or set.time_of(signal.latest_due) == time))
+  }
+
+  proof_only(is_reported and not is_planned)
+}
+
+spec fn is_on_beat(time: Int, armed_at: Int, plan: Plan) -> Bool {
+  since_first = time - armed_at - plan.first_delay
+  since_first >= 0 and since_first % plan.interval == 0
 }
 
 // No timer can starve another. While one's signal waits in the queue, another is heard from once at

@@ -218,3 +218,8 @@ pub spec fn Countdown.unreported(self, now: Int) -> Int {
 pub spec fn Countdown.starts_at(self, now: Int, plan: Plan) -> Bool {
   @armed_at == now and @counted_to == now and @plan == plan
 }
+
+pub spec fn Countdown.carries_due_time(self, time: Int) -> Bool {
+  @carried is some(carried)
+    and (carried.report.earliest_due == time or carried.report.latest_due == time)
+}
