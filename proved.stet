@@ -247,7 +247,8 @@ spec fn is_on_beat(time: Int, armed_at: Int, plan: Plan) -> Bool {
 }
 
 // No timer can starve another. While one's signal waits in the queue, another is heard from once at
-// most, however fast it is and however often it's rearmed, with any first delay.
+// most, however fast it is and however often it's rearmed, with any first delay. And that's only
+// if it was already pending, so nor can an endless run of new timers get ahead.
 pub fn count_signals_ahead(
   edit set: TimerSet,
   waiting: TimerId,
@@ -257,14 +258,15 @@ pub fn count_signals_ahead(
 ) -> Int {
   proved require set.unreported(waiting) > 0
 
-  claim result <= 1
+  claim result <= min((old set).unreported(other), 1)
 
   spec posted = set.place_by(waiting, set.now()) else (0, 0)
+  spec allowed = min(set.unreported(other), 1)
   var count = 0
   for step in steps {
     invariant set.place_by(waiting, set.now()) == posted and posted.0 <= set.now()
-    invariant count == 0 or (count == 1 and other != waiting)
-    invariant if count == 1 and set.countdown(other) is some(countdown) {
+    invariant count == 0 or (count == 1 and allowed == 1 and other != waiting)
+    invariant if count == allowed and set.countdown(other) is some(countdown) {
       (countdown.signal_at(), countdown.turn()) > posted
     }
 

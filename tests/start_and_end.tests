@@ -1,7 +1,7 @@
 // First delays and counts. Times are from when the test began.
 import clock
 import tasks
-import timers { Count, FakeClock, FirstDelay, Signal, Status, TimerId }
+import timers { Count, FakeClock, FirstDelay, Signal, Status, TimerId, TimerSet }
 
 // Handlers record here when they ran, and with what signal.
 port Heard {
@@ -60,6 +60,32 @@ test "a handler that always rearms with no delay doesn't starve another timer" {
     FakeClock.stall()
     for timer in [a, b, a, a] { expect set.deliver() == signal_of(timer, 0, 100ms, 100ms) }
   })
+}
+
+test "a loop of handlers that arm with no delay still gives a repeating timer every tick" {
+  is_new_timer = each(false, true)
+  start_clock()
+  timers.scope(set => {
+    set.add(
+      1h,
+      first_delay: 0s,
+      (signal, own_set) => work_again(edit own_set, signal, is_new_timer),
+    )
+    set.add(100ms, (signal, _) => Heard.note(signal))
+    _ = tasks.within(550ms, () => set.run())
+  })
+
+  expect Heard.calls.size == 5 and Heard.calls.all(call => call.1.overrun == 0)
+}
+
+fn work_again(edit set: TimerSet, signal: Signal, is_new_timer: Bool) {
+  _ = tasks.sleep(7ms)
+  if is_new_timer {
+    set.remove(signal.timer)
+    set.add(1h, first_delay: 0s, (next, own_set) => work_again(edit own_set, next, true))
+  } else {
+    set.rearm(signal.timer, 1h, first_delay: 0s)
+  }
 }
 
 test "ten staggered sensors don't cost a gauge any redraws" {
