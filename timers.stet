@@ -209,7 +209,7 @@ internal fn TimerSet.take_signal(edit self) -> Signal? uses Clock {
     signal.earliest_due <= signal.latest_due and @time_of(signal.latest_due) <= @now()
   }
 
-  // The count starts again, and the timer's later expiries don't move.
+  // The timer's later expiries don't move, and if it has none, it's disarmed.
   claim if result is some(signal) {
     @has(signal.timer)
       and @unreported(signal.timer) == 0

@@ -13,6 +13,7 @@ pub type Overrun = Int where 0 <= it <= max_overrun
 pub type Time = Int where 0 <= it <= 1 << 60
 pub type Period = Int where 1 <= it <= 1 << 60
 
+// How many times a timer expires.
 pub type Count = Int where it >= 1
 
 // What a timer was armed with. Without a count, it repeats forever.

@@ -1,6 +1,6 @@
 #!/bin/sh
 # Follows README.md as a user would: adds the package to a new program, grants what it says to, and
-# runs its two examples.
+# runs its three examples.
 set -eu
 
 package=$PWD
@@ -18,7 +18,7 @@ complain() {
   exit 1
 }
 
-[ "$(grep -c '^```stet$' README.md)" = 2 ] || complain "This script expects two examples."
+[ "$(grep -c '^```stet$' README.md)" = 3 ] || complain "This script expects three examples."
 grant=$(sed -n 's/.*write `\(may use [^`]*\)`.*/\1/p' README.md)
 
 stet new "$work/app" tool empty
@@ -26,9 +26,11 @@ cd "$work/app"
 stet add "$package" acme/timers
 echo "  $grant" >> package.stet
 example 1 > src/main.stet
-example 2 > src/loop.tests
+mkdir src/samples
+example 2 > src/samples/main.stet
+example 3 > src/loop.tests
 
-# In simulated time, the first example's output is exact.
+# In simulated time, the programs' output is exact.
 cat > src/main.tests <<'EOF'
 import system { FakeLog, FakeStdout }
 
@@ -44,8 +46,26 @@ test "the sensor is polled three times" {
 }
 EOF
 
+cat > src/samples/main.tests <<'EOF'
+import system { FakeLog, FakeStdout }
+
+test "five samples are taken" {
+  var stdout = FakeStdout.new()
+  code = with Console = edit stdout, Log = FakeLog.new() { main() }
+  expect code == 0
+  expect stdout.out.utf8_lossy().lines() == [
+    "the sample for 0s",
+    "the sample for 1s",
+    "the sample for 2s",
+    "the sample for 3s",
+    "the sample for 4s",
+    "done",
+  ]
+}
+EOF
+
 stet test > "$work/tested" 2>&1 || complain "$(cat "$work/tested")"
-grep -q ' 2 tests passed' "$work/tested" || complain "A test didn't run: $(cat "$work/tested")"
+grep -q ' 3 tests passed' "$work/tested" || complain "A test didn't run: $(cat "$work/tested")"
 
 # On the real clock, the counts depend on the machine's load.
 stet run > "$work/printed"
