@@ -348,7 +348,7 @@ pub fn TimerSet.status(edit self, timer: TimerId) -> Status? uses Clock {
 
   @read_clock()
   if not @has(timer) { return none }
-  countdown = try @schedule.countdown(timer.number)
+  countdown = try @schedule.get(timer.number)
   Status {
     interval: countdown.plan.interval * 1us,
     time_to_expiry: countdown.time_to_expiry(@schedule.now).map(micros => micros * 1us),

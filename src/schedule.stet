@@ -124,7 +124,7 @@ pub fn Schedule.take_signal(edit self) -> Delivery? {
   Delivery { id, report: taken.report(@now), is_last: rest is none }
 }
 
-pub fn Schedule.countdown(self, id: Int) -> Countdown? { @countdowns.get(id) }
+pub fn Schedule.get(self, id: Int) -> Countdown? { @countdowns.get(id) }
 
 pub fn Schedule.is_armed(self, id: Int) -> Bool { @countdowns.has(id) }
 
@@ -173,6 +173,8 @@ fn queue_key(id: Int, countdown: Countdown) -> (Int, Int, Int) {
 }
 
 // The claims are written in these terms.
+
+pub spec fn Schedule.countdown(self, id: Int) -> Countdown? { @countdowns.get(id) }
 
 // A timer's expiries since its last delivery.
 pub spec fn Schedule.unreported(self, id: Int) -> Int { @unreported_at(id, @now) }
