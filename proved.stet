@@ -3,7 +3,7 @@
 // A delivery is a `take_signal`, followed by whatever steps its handler takes. So a list of steps
 // covers handlers that change timers, deliver or fail. The clock may give any reading at any step.
 import ./timers { Count, FirstDelay, Handler, Interval, Signal, TimerId, TimerSet }
-import ./src/countdown { Plan }
+import ./src/countdown { Countdown, Plan }
 
 pub type Step =
   | add(Interval, FirstDelay?, Count?)
@@ -227,7 +227,14 @@ pub fn is_reported_off_beat(
         and not countdown.carries_due_time(time)
     }
 
+    spec before = set.countdown(timer)
     taken = apply(edit set, step, handler)
+
+    // So the signal that this step took, or carried over a rearm, doesn't have that due time.
+    proof if not is_planned and before is some(countdown) {
+      stays_off_beat(countdown, set.now(), time)
+    }
+
     spec is_planned = is_planned
       or (step is :rearm(armed, interval, first_delay, count)
         and armed == timer
@@ -239,6 +246,15 @@ pub fn is_reported_off_beat(
   }
 
   proof_only(is_reported and not is_planned)
+}
+
+proof fn stays_off_beat(countdown: Countdown, now: Int, time: Int) {
+  require not is_on_beat(time, countdown.armed_at, countdown.plan)
+  require not countdown.carries_due_time(time) and countdown.counted_to <= now
+
+  claim if countdown.unreported(now) > 0 {
+    countdown.signal_at() != time and countdown.latest_expiry(now) != time
+  }
 }
 
 spec fn is_on_beat(time: Int, armed_at: Int, plan: Plan) -> Bool {
