@@ -221,6 +221,8 @@ pub fn is_reported_off_beat(
   spec var is_reported = false
   for step in steps {
     invariant set.has_issued(timer)
+
+    // Until an arming has `time` on its beat, no signal has given it or holds it.
     invariant is_planned or not is_reported
     invariant if not is_planned and set.countdown(timer) is some(countdown) {
       not is_on_beat(time, countdown.armed_at, countdown.plan)
