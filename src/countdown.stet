@@ -26,21 +26,22 @@ pub fn Plan.new(interval: Period, first_delay: Time? = none, count: Count? = non
 pub type Countdown {
   pub readonly armed_at: Time,
   pub readonly plan: Plan,
-  // The time of the last delivery or arming, whichever is later.
+  // The time of the last delivery, arming or trigger, whichever is latest.
   pub readonly counted_to: Time,
-  // The signal that was pending just after the timer was last armed, until it's delivered.
+  // The signal that was pending just after the last arming or trigger, until it's delivered.
   carried: Carried? = none,
 }
   claim @armed_at <= @counted_to
   claim if @carried is some(carried) {
     carried.report.overrun == min(carried.expiries.value - 1, max_overrun)
-      and carried.report.earliest_due <= carried.report.latest_due <= @armed_at
+      and carried.report.earliest_due <= carried.report.latest_due <= @counted_to
   }
 
   // It always has a signal to give, now or later.
   claim @carried is not none or not @has_run_out(@counted_to)
 
-// Each first delay of zero adds an expiry, so their exact number has no limit. Only claims need it.
+// Each trigger or first delay of zero adds an expiry, so their exact number has no limit. Only
+// claims need it.
 type Carried { report: Report, turn: Int, expiries: ProofOnly<Total> }
 
 spec data Total { value: Int }
@@ -56,9 +57,7 @@ pub fn Countdown.new(now: Time, plan: Plan, turn: Int) -> Countdown {
   claim if plan.first_delay == 0 { result.latest_expiry(now) == now }
 
   if plan.first_delay > 0 { return Countdown { armed_at: now, plan, counted_to: now } }
-  report = Report { overrun: 0, earliest_due: now, latest_due: now }
-  carried = Carried { report, turn, expiries: proof_only(Total { value: 1 }) }
-  Countdown { armed_at: now, plan, counted_to: now, carried }
+  Countdown { armed_at: now, plan, counted_to: now, carried: posted_at(now, turn) }
 }
 
 // The time of the first expiry that hasn't been reported. The signal is pending from then on.
@@ -106,14 +105,22 @@ pub fn Countdown.rearmed(self, now: Time, plan: Plan, turn: Int) -> Countdown {
   }
 
   if @signal_at() > now { return Countdown(now, plan, turn) }
-  report = if plan.first_delay == 0 { @report(now).with_more(1, now) } else { @report(now) }
-  carried = Carried {
-    report,
-    turn: @turn(),
-    expiries: proof_only(Total { value: @unreported(now) + plan.expiries_at_once() }),
-  }
-
+  carried = if plan.first_delay == 0 { @carry(now).with_expiry(now) } else { @carry(now) }
   Countdown { armed_at: now, plan, counted_to: now, carried }
+}
+
+// Returns a countdown on the same beat that has had one more expiry, due now. If that posts a
+// signal, it's given `turn`.
+pub fn Countdown.triggered(self, now: Time, turn: Int) -> Countdown {
+  require @counted_to <= now
+
+  claim result.armed_at == @armed_at and result.plan == @plan and result.counted_to == now
+  claim result.unreported(now) == @unreported(now) + 1 and result.latest_expiry(now) == now
+  claim (result.signal_at(), result.turn())
+    == if @unreported(now) > 0 { (@signal_at(), @turn()) } else { (now, turn) }
+
+  carried = if @signal_at() > now { posted_at(now, turn) } else { @carry(now).with_expiry(now) }
+  Countdown { ..self, counted_to: now, carried }
 }
 
 // What the pending signal would say if it were taken now.
@@ -152,6 +159,25 @@ pub fn Countdown.time_to_expiry(self, now: Time) -> Int? {
   claim if result is some(delay) { 1 <= delay <= 1 << 60 and @next_expires_at(now, now + delay) }
 
   if @expiries_to_come(now) == 0 { none } else { @due_after(@count_due(now)) - now }
+}
+
+// The signal of a single expiry that a call causes.
+fn posted_at(now: Time, turn: Int) -> Carried {
+  report = Report { overrun: 0, earliest_due: now, latest_due: now }
+  Carried { report, turn, expiries: proof_only(Total { value: 1 }) }
+}
+
+// The pending signal, with all of its expiries up to `now`.
+fn Countdown.carry(self, now: Time) -> Carried {
+  proved require @counted_to <= now and @signal_at() <= now
+
+  spec total = Total { value: @unreported(now) }
+  Carried { report: @report(now), turn: @turn(), expiries: proof_only(total) }
+}
+
+fn Carried.with_expiry(self, now: Time) -> Carried {
+  spec total = Total { value: @expiries.value + 1 }
+  Carried { ..self, report: @report.with_more(1, now), expiries: proof_only(total) }
 }
 
 fn Report.with_more(self, expiries: Int, latest_due: Time) -> Report {

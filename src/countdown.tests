@@ -79,6 +79,30 @@ test "a first delay of zero adds an overrun, up to the cap, and keeps the signal
     == Report { overrun: max_overrun, earliest_due: 4, latest_due: (1 << 40) + 1 }
 }
 
+test "a trigger adds one expiry before, on or after a beat, and the next beat stays" {
+  (now, overrun, earliest_due, next) =
+    each((3, 0, 3, 13), (12, 0, 12, 13), (13, 1, 13, 23), (14, 1, 13, 23))
+
+  var countdown = Countdown(3, Plan(10), 1).triggered(now, 2)
+  expect countdown.turn() == if overrun == 0 { 2 } else { 0 }
+  expect countdown.deliver(now) == Report { overrun, earliest_due, latest_due: now }
+  expect countdown.signal_at() == next
+}
+
+test "a triggered expiry is the latest only until the next beat" {
+  countdown = Countdown(0, Plan(10), 1).triggered(4, 2).triggered(7, 3)
+  expect countdown.turn() == 2
+  expect countdown.report(9) == Report { overrun: 1, earliest_due: 4, latest_due: 7 }
+  expect countdown.report(25) == Report { overrun: 3, earliest_due: 4, latest_due: 20 }
+}
+
+test "a trigger beyond the cap is dropped, and the due times cover it" {
+  now = (1 << 40) + 1
+  var countdown = Countdown(0, Plan(4), 1).triggered(now, 2)
+  expect countdown.deliver(now) == Report { overrun: max_overrun, earliest_due: 4, latest_due: now }
+  expect countdown.deliver(now + 3).overrun == 0
+}
+
 test "nothing is left after the last expiry is delivered, and no sooner" {
   var countdown = Countdown(0, Plan(10, count: 3), 1)
   expect countdown.deliver(29) == Report { overrun: 1, earliest_due: 10, latest_due: 20 }

@@ -36,6 +36,10 @@ fn Model.expire(edit self, id: Int) {
   edit timer = @armed[id]
   timer.left = timer.interval
   timer.expiries_left = timer.expiries_left.map(count => count - 1)
+  @post(id)
+}
+
+fn Model.post(edit self, id: Int) {
   match @pending.find_where(signal => signal.id == id) {
     some(at) => {
       @pending[at].overrun += 1
@@ -53,6 +57,13 @@ pub fn Model.arm(edit self, id: Int, arming: Arming) {
   }
 
   if arming.first_delay == 0 { @expire(id) }
+}
+
+// An extra expiry would take a timer over its count, if it has one.
+pub fn Model.trigger(edit self, id: Int) -> Bool {
+  if not @is_armed(id) or @armed[id].expiries_left is not none { return false }
+  @post(id)
+  true
 }
 
 pub fn Model.disarm(edit self, id: Int) {

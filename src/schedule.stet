@@ -13,7 +13,8 @@ pub type Schedule {
   // Each armed timer's (signal_at, turn, id). The entries up to `now` are the pending queue, so
   // posting a signal takes no work, however far the program falls behind.
   queue: SortedMap<(Int, Int, Int), ()> = SortedMap.new(),
-  // Each arming has a higher turn than the last, so a signal that it posts goes behind all others.
+  // Each arming or trigger has a higher turn than the last, so a signal that it posts goes behind
+  // all others.
   last_turn: Int = 0,
 }
   claim @last_turn >= 0
@@ -68,6 +69,21 @@ pub fn Schedule.arm(edit self, id: Int, plan: Plan) {
   @last_turn += 1
   countdown = @remove(id)?.rearmed(@now, plan, @last_turn) else Countdown(@now, plan, @last_turn)
   @insert(id, countdown)
+}
+
+// A trigger's expiry comes on top of all the regular ones, so a timer with a count can't take one
+// without going over that count.
+pub fn Schedule.can_trigger(self, id: Int) -> Bool {
+  @countdowns.get(id) is some(countdown) and countdown.plan.count is none
+}
+
+// Makes a timer expire once more, now. Its regular expiries don't move.
+pub fn Schedule.trigger(edit self, id: Int) {
+  proved require @can_trigger(id)
+
+  @last_turn += 1
+  countdown = @remove(id) else panic("a timer that can be triggered is armed")
+  @insert(id, countdown.triggered(@now, @last_turn))
 }
 
 // Stops a timer, and withdraws its signal.

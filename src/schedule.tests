@@ -67,7 +67,21 @@ test "signals that arming posts come behind the clock's, in the order of the cal
   expect schedule.drain() == [(0, 0), (1, 0), (2, 0), (3, 0), (4, 0)]
 }
 
-type Step = arm(Id, Arming) | disarm(Id) | move_clock(Shift) | take_signal
+test "a triggered signal comes behind all that are pending, unless the timer already has one" {
+  var schedule = Schedule()
+  for id in 0..3 { schedule.arm(id, Plan(20)) }
+  for id in 3..5 { schedule.arm(id, Plan(10)) }
+  schedule.advance(10us)
+  schedule.arm(5, Plan(10, first_delay: 0))
+  for id in [2, 0, 3, 1, 2] { schedule.trigger(id) }
+  expect schedule.drain() == [(3, 1), (4, 0), (5, 0), (2, 1), (0, 0), (1, 0)]
+
+  // They're all still due together, and then a tie goes by id again.
+  schedule.advance(20us)
+  expect schedule.drain() == List.filled_by(6, id => (id, 0))
+}
+
+type Step = arm(Id, Arming) | trigger(Id) | disarm(Id) | move_clock(Shift) | take_signal
 
 test "a schedule agrees with a model that counts every tick" (
   first_armings: [Arming; 3],
@@ -79,6 +93,10 @@ test "a schedule agrees with a model that counts every tick" (
       :arm(id, arming) => {
         schedule.arm(id, Plan(arming.interval, arming.first_delay, arming.count))
         model.arm(id, arming)
+      }
+      :trigger(id) => {
+        expect schedule.can_trigger(id) == model.trigger(id)
+        if schedule.can_trigger(id) { schedule.trigger(id) }
       }
       :disarm(id) => {
         schedule.disarm(id)
