@@ -155,6 +155,19 @@ pub fn TimerSet.rearm(
   @schedule.arm(timer.number, Plan(interval.micros(), first_delay?.micros(), count))
 }
 
+// Makes an armed timer expire once more, now, and returns whether it did. Its regular expiries
+// don't move. Its signal is now last in the pending queue, unless it had one, which gains an
+// overrun.
+//
+// Nothing happens if the timer isn't armed, isn't in the set or has a count, which an extra expiry
+// would exceed.
+pub fn TimerSet.trigger(edit self, timer: TimerId) -> ignorable Bool uses Clock {
+  if not @has(timer) or not @schedule.can_trigger(timer.number) { return false }
+  @read_clock()
+  @schedule.trigger(timer.number)
+  true
+}
+
 // Stops a timer until it's rearmed, and withdraws its pending signal, overruns and all.
 pub fn TimerSet.disarm(edit self, timer: TimerId) {
   require @has(timer)

@@ -60,8 +60,12 @@ pub fn Model.arm(edit self, id: Int, arming: Arming) {
 }
 
 // An extra expiry would take a timer over its count, if it has one.
+pub fn Model.can_trigger(self, id: Int) -> Bool {
+  @is_armed(id) and @armed[id].expiries_left is none
+}
+
 pub fn Model.trigger(edit self, id: Int) -> Bool {
-  if not @is_armed(id) or @armed[id].expiries_left is not none { return false }
+  if not @can_trigger(id) { return false }
   @post(id)
   true
 }

@@ -13,6 +13,7 @@ import ../src/model { Arming, Id, Model, ModelSignal, ModelTimer, Shift, ShortPe
 type Step =
   | add(Arming)
   | rearm(Id, Arming)
+  | trigger(Id)
   | disarm(Id)
   | remove(Id)
   | move_clock(Shift)
@@ -116,6 +117,12 @@ fn take_step(edit set: TimerSet, step: Step) {
       set.rearm(Script.ids[number], arming.interval * 1ms, first_delay(arming), arming.count)
       advance_model()
       Script.model.arm(number, arming)
+    }
+    :trigger(id) => {
+      // This may be a timer that has been removed.
+      number = Script.ids.size - 1 - id
+      if Script.model.can_trigger(number) { advance_model() }
+      expect set.trigger(Script.ids[number]) == Script.model.trigger(number)
     }
     :disarm(id) => if pick_live(id) is some(number) {
       set.disarm(Script.ids[number])

@@ -1,43 +1,10 @@
 // First delays and counts. Times are from when the test began.
-import clock
 import tasks
-import timers { Count, FakeClock, FirstDelay, Signal, Status, TimerId, TimerSet }
+import timers { Count, FakeClock, FirstDelay, Signal, Status, TimerSet }
 
-// Handlers record here when they ran, and with what signal.
-port Heard {
-  note(signal: Signal)
-}
-
-shared type Journal {
-  start: MonotonicTime = MonotonicTime.distant_past(),
-  calls: List<(Duration, Signal)> = [],
-}
-
-Journal is Heard {
-  fn note(edit self, signal: Signal) { @calls.push((clock.since(@start), signal)) }
-}
+import ./journal { Heard, Journal, jump_to, signal_of, start_clock }
 
 with timers, Heard = Journal {}
-
-fn start_clock() { Heard.start = Clock.monotonic() }
-
-fn jump_to(time: Duration) { FakeClock.jump(time - clock.since(Heard.start)) }
-
-fn signal_of(
-  timer: TimerId,
-  overrun: Int,
-  earliest: Duration,
-  latest: Duration,
-  is_last: Bool = false,
-) -> Signal {
-  Signal {
-    timer,
-    overrun,
-    earliest_due: Heard.start + earliest,
-    latest_due: Heard.start + latest,
-    is_last,
-  }
-}
 
 test "first delays stagger two timers, and one of zero polls at once" {
   start_clock()
