@@ -156,12 +156,38 @@ pub fn TimerSet.rearm(
 }
 
 // Makes an armed timer expire once more, now, and returns whether it did. Its regular expiries
-// don't move. Its signal is now last in the pending queue, unless it had one, which gains an
-// overrun.
+// don't move. If it already has a signal, that gains an overrun. Otherwise its signal is now last
+// in the pending queue.
 //
 // Nothing happens if the timer isn't armed, isn't in the set or has a count, which an extra expiry
 // would exceed.
 pub fn TimerSet.trigger(edit self, timer: TimerId) -> ignorable Bool uses Clock {
+  claim result == ((old self).countdown(timer) is some(countdown) and countdown.plan.count is none)
+  claim if result { @has_read_clock(old self) } else { identical(self, old self) }
+
+  // It's one expiry ahead of where it would have been, now and at every later time.
+  claim if result {
+    @keeps_beat(old self, timer) and every time: Int {
+      if time >= @now() {
+        @unreported_at(timer, time) == (old self).unreported_at(timer, time) + 1
+      }
+    }
+  }
+
+  claim if result {
+    match (old self).place_by(timer, @now()) {
+      some(place) => @place_by(timer, @now()) == place
+      none => @queues_last(old self, timer)
+    }
+  }
+
+  claim if result {
+    before = (old self).due_times(timer, @now()) else (@now(), @now())
+    @due_times(timer, @now()) == (before.0, @now())
+  }
+
+  claim @differs_only_at(old self, timer) and @keeps_handler(old self, timer)
+
   if not @has(timer) or not @schedule.can_trigger(timer.number) { return false }
   @read_clock()
   @schedule.trigger(timer.number)
@@ -229,7 +255,7 @@ internal fn TimerSet.take_signal(edit self) -> Signal? uses Clock {
       and (if signal.is_last {
         not @is_armed(signal.timer)
       } else {
-        @keeps_beat(old self, signal.timer)
+        @keeps_beat(old self, signal.timer) and @countdown(signal.timer)?.turn() == 0
       })
       and @keeps_handler(old self, signal.timer)
       and @differs_only_at(old self, signal.timer)
@@ -460,7 +486,6 @@ spec fn TimerSet.keeps_beat(self, before: TimerSet, timer: TimerId) -> Bool {
     and @countdown(timer) is some(countdown)
     and countdown.armed_at == earlier.armed_at
     and countdown.plan == earlier.plan
-    and countdown.turn() == 0
 }
 
 spec fn TimerSet.starts_now(self, timer: TimerId, plan: Plan) -> Bool {

@@ -81,6 +81,12 @@ pub fn Schedule.can_trigger(self, id: Int) -> Bool {
 pub fn Schedule.trigger(edit self, id: Int) {
   proved require @can_trigger(id)
 
+  claim (old self).countdown(id) is some(before)
+    and @countdown(id) is some(after)
+    and after.armed_at == before.armed_at
+    and after.plan == before.plan
+  claim @unreported(id) == (old self).unreported(id) + 1 and @differs_only_at(old self, id)
+
   @last_turn += 1
   countdown = @remove(id) else panic("a timer that can be triggered is armed")
   @insert(id, countdown.triggered(@now, @last_turn))
