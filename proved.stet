@@ -8,6 +8,7 @@ import ./src/countdown { Countdown, Plan }
 pub type Step =
   | add(Interval, FirstDelay?, Count?)
   | rearm(TimerId, Interval, FirstDelay?, Count?)
+  | trigger(TimerId)
   | disarm(TimerId)
   | remove(TimerId)
   | ask_pending(TimerId)
@@ -61,7 +62,7 @@ pub fn is_heard_after_removing(
 
 // Until the clock passes the latest time that it has shown, a timer gives one signal at most, and
 // only if that was already pending. Arming and disarming make no difference, except that each first
-// delay of zero may give one more.
+// delay of zero may give one more. So may each trigger.
 pub fn count_signals_without_progress(
   edit set: TimerSet,
   timer: TimerId,
@@ -69,7 +70,7 @@ pub fn count_signals_without_progress(
   take handler: Handler,
 ) -> Int {
   claim if has_no_progress(old set) {
-    result <= min((old set).unreported(timer), 1) + count_zero_delays(steps, timer)
+    result <= min((old set).unreported(timer), 1) + count_calls_that_expire(steps, timer)
   }
 
   var count = 0
@@ -81,7 +82,7 @@ pub fn count_signals_without_progress(
     invariant if has_no_progress(old set) {
       set.now() == (old set).now()
         and count + min(set.unreported(timer), 1)
-          <= min((old set).unreported(timer), 1) + count_zero_delays(steps[..at], timer)
+          <= min((old set).unreported(timer), 1) + count_calls_that_expire(steps[..at], timer)
     }
 
     if apply(edit set, step, handler)?.timer == timer { count += 1 }
@@ -91,9 +92,11 @@ pub fn count_signals_without_progress(
 }
 
 // Any `add` is counted, since it may be the one that makes this timer.
-spec fn count_zero_delays(steps: [Step], timer: TimerId) -> Int {
+spec fn count_calls_that_expire(steps: [Step], timer: TimerId) -> Int {
   steps.count(
-    step => step is :add(_, 0s, _) or (step is :rearm(armed, _, 0s, _) and armed == timer)
+    step => step is :add(_, 0s, _)
+      or (step is :rearm(armed, _, 0s, _) and armed == timer)
+      or step == :trigger(timer)
   )
 }
 
@@ -105,6 +108,9 @@ spec fn has_no_progress(start: TimerSet) -> Bool {
 // The ticks that a timer reports, with those still pending, are those that have come due since it
 // was armed, whatever the clock and the other timers do. Only a signal that's at the cap leaves any
 // out, so there this gives none.
+//
+// The result leaves out one tick for each trigger of a timer with no count. So a trigger adds
+// exactly that, and never moves the beat.
 pub fn count_ticks(
   edit set: TimerSet,
   timer: TimerId,
@@ -143,6 +149,7 @@ pub fn count_ticks(
       break
     }
 
+    if step == :trigger(timer) and count is none { ticks -= 1 }
     if apply(edit set, step, handler) is some(signal) and signal.timer == timer {
       if signal.overrun == 2_147_483_647 { return none }
       ticks += signal.overrun + 1
@@ -154,8 +161,9 @@ pub fn count_ticks(
 
 pub data Tally { ticks: Int = 0, has_reached_cap: Bool = false, has_heard_last: Bool = false }
 
-// A timer with a count never expires more often than that. Left alone, it's armed until its last
-// signal, and by then its signals account for the whole count, unless one was at the cap.
+// A timer with a count never expires more often than that, however often it's triggered. Left
+// alone, it's armed until its last signal, and by then its signals account for the whole count,
+// unless one was at the cap.
 pub fn tally_counted_timer(
   edit set: TimerSet,
   timer: TimerId,
@@ -204,7 +212,8 @@ pub fn tally_counted_timer(
 }
 
 // However a timer is rearmed, it never gives `time` as a due time, unless that's the time of one of
-// its armings, plus that one's first delay, plus whole intervals.
+// its armings, plus that one's first delay, plus whole intervals, or the time of one of its
+// triggers.
 pub fn is_reported_off_beat(
   edit set: TimerSet,
   timer: TimerId,
@@ -222,7 +231,8 @@ pub fn is_reported_off_beat(
   for step in steps {
     invariant set.has_issued(timer)
 
-    // Until an arming has `time` on its beat, no signal has given it or holds it.
+    // Until an arming has `time` on its beat, or a trigger comes at that time, no signal has given
+    // it or holds it.
     invariant is_planned or not is_reported
     invariant if not is_planned and set.countdown(timer) is some(countdown) {
       not is_on_beat(time, countdown.armed_at, countdown.plan)
@@ -232,7 +242,7 @@ pub fn is_reported_off_beat(
     spec before = set.countdown(timer)
     taken = apply(edit set, step, handler)
 
-    // So the signal that this step took, or carried over a rearm, doesn't have that due time.
+    // So the signal that this step took, or carried forward, doesn't have that due time.
     proof if not is_planned and before is some(countdown) {
       stays_off_beat(countdown, set.now(), time)
     }
@@ -241,6 +251,7 @@ pub fn is_reported_off_beat(
       or (step is :rearm(armed, interval, first_delay, count)
         and armed == timer
         and is_on_beat(time, set.now(), timers.plan_of(interval, first_delay, count)))
+      or (step == :trigger(timer) and set.now() == time)
     spec is_reported = is_reported
       or (taken is some(signal)
         and signal.timer == timer
@@ -265,8 +276,8 @@ spec fn is_on_beat(time: Int, armed_at: Int, plan: Plan) -> Bool {
 }
 
 // No timer can starve another. While one's signal waits in the queue, another is heard from once at
-// most, however fast it is and however often it's rearmed, with any first delay. And that's only
-// if it was already pending, so nor can an endless run of new timers get ahead.
+// most, however fast it is and however often it's triggered or rearmed, with any first delay. And
+// that's only if it was already pending, so nor can an endless run of new timers get ahead.
 pub fn count_signals_ahead(
   edit set: TimerSet,
   waiting: TimerId,
@@ -297,13 +308,14 @@ pub fn count_signals_ahead(
   count
 }
 
-// A call on a timer that the set doesn't have would panic, so it's skipped.
+// A call that would panic, since the set doesn't have its timer, is skipped.
 fn apply(edit set: TimerSet, step: Step, take handler: Handler) -> Signal? {
   match step {
     :add(interval, first_delay, count) => set.add(interval, handler, first_delay, count)
     :rearm(timer, interval, first_delay, count) => if set.has(timer) {
       set.rearm(timer, interval, first_delay, count)
     }
+    :trigger(timer) => set.trigger(timer)
     :disarm(timer) => if set.has(timer) { set.disarm(timer) }
     :remove(timer) => if set.has(timer) { set.remove(timer) }
     :ask_pending(timer) => _ = set.is_pending(timer)

@@ -183,7 +183,7 @@ pub fn TimerSet.trigger(edit self, timer: TimerId) -> ignorable Bool uses Clock 
 
   claim if result {
     before = (old self).due_times(timer, @now()) else (@now(), @now())
-    @due_times(timer, @now()) == (before.0, @now())
+    @due_times(timer, @now()) == (before.0, @now()) and @countdown(timer)?.counted_to == @now()
   }
 
   claim @differs_only_at(old self, timer) and @keeps_handler(old self, timer)
