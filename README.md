@@ -48,6 +48,7 @@ demo/main.stet is a longer example, whose handlers share state.
 | `timers.scope(set => …)` | Makes a `TimerSet` that lasts for the call. Handlers use the providers that surround it. |
 | `set.add(interval, handler, first_delay: …, count: …)` | Adds an armed timer, and returns its `TimerId`. Without a first delay, that's the interval. Without a count, it repeats forever. |
 | `set.rearm(timer, interval, first_delay: …, count: …)` | Restarts a timer from now, armed or not, and replaces all three settings. A pending signal stays, with its overruns, and those don't use up the new count. |
+| `set.trigger(timer)` | Makes a timer expire once more, now, and keeps its beat. It returns false, and does nothing, if the timer isn't armed, isn't in the set or has a count. |
 | `set.disarm(timer)` | Stops a timer, and withdraws its pending signal. |
 | `set.remove(timer)` | Disarms a timer for good, and frees its handler. |
 | `set.deliver()` | Runs the handler of the oldest pending signal, and returns the signal, or none if there isn't one. |
@@ -66,12 +67,13 @@ demo/main.stet is a longer example, whose handlers share state.
 
 - Time comes from `Clock.monotonic`, so setting the date doesn't affect a timer.
 - If that clock goes back, the set's time stands still until the clock passes the latest time that the set has read. Every timer is late by that much, even one that's added or rearmed meanwhile.
-- With a first delay of `0s`, the timer has expired when the call returns, whatever the clock does. Its signal goes behind all that are pending, unless it already has one, which gains an overrun.
+- With a first delay of `0s`, or a trigger that returns true, the timer has expired when the call returns, whatever the clock does. Its signal goes behind all that are pending, unless it already has one, which gains an overrun.
+- A triggered expiry is an extra one, due at the set's time. The regular expiries all come when they would have, so triggers don't undo staggering. A timer with a count refuses a trigger, since it never expires more often than that count.
 - Missed expiries use up a count too, so if you fall behind, a handler runs fewer times than that. A timer that has run out is armed until its last signal is taken. Then it stays in the set, until you rearm or remove it.
 - An interval has to be above zero, a first delay zero or more, and a count one or more, and `rearm`, `disarm` and `remove` need a timer that the set has. Anything else panics, so check outside input with `timers.Interval.of`, `FirstDelay.of`, `Count.of` or `set.has`. Deal with a refusal first, as in `count: timers.Count.of(n) else fail …`, since passing none is the same as leaving the argument out.
 - A handler may do I/O and wait. It may fail with an `error.Error`, as in `io.read(path) catch e { fail e.error() }`. That passes out of `deliver` or `run`, and you can call them again.
 - One task owns a set. Its loop and its handlers can change timers at any time, and other tasks have to send it a message. Race `wait` against your inbox, and then call `deliver`, as tests/messages.tests does. Racing `run` would cancel a handler's I/O.
-- Adding a timer or delivering a signal takes about a microsecond with a million timers, however many ticks were missed.
+- Adding a timer, triggering one or delivering a signal takes about a microsecond with a million timers, however many ticks were missed.
 
 ## Testing your loop
 
@@ -97,16 +99,17 @@ test "a jump is one signal, and going back is none" with timers {
 ## What's proved
 
 These are proved of a `TimerSet`'s own calls (timers.stet), and of any sequence of them (proved.stet), for any timers and any readings of the clock.
-- The set's time is the latest that it has read from `Clock.monotonic`, and nothing expires until the clock passes that, except by a first delay of zero.
+- The set's time is the latest that it has read from `Clock.monotonic`, and nothing expires until the clock passes that, except by a trigger or a first delay of zero.
 - A timer has at most one pending signal, and has one exactly when it has expired since its last delivery or disarming.
 - A signal's overrun is those expiries minus one, up to the cap, and taking the signal resets them. Rearming keeps those expiries, and the signal's place in the queue.
 - A timer expires after its first delay and then at whole intervals, by the set's time, however late its signals are taken. A first delay of zero adds one expiry at once, and a signal that it posts goes behind all that are pending.
-- A timer with a count never expires more often than that. Left alone, it's armed until its last signal is taken, and by then its signals account for exactly that count, unless one was at the cap. A signal is the last exactly when no expiry is to come.
-- A signal's due times are those of its earliest and latest expiries, even across a rearm or beyond the cap. Each is the time of an arming, plus its first delay, plus whole intervals, and neither is later than the set's time.
+- `trigger` returns true exactly for an armed timer of the set that has no count, and otherwise changes nothing. It adds one expiry, due at the set's time, and moves no regular expiry. A signal that it posts goes behind all that are pending, and one that was pending keeps its place and its earliest due time.
+- A timer with a count never expires more often than that, even if you try to trigger it. Left alone, it's armed until its last signal is taken, and by then its signals account for exactly that count, unless one was at the cap. A signal is the last exactly when no expiry is to come.
+- A signal's due times are those of its earliest and latest expiries, even across a rearm or beyond the cap. Each is the time of an arming, plus its first delay, plus whole intervals, or else the time of a trigger, and neither is later than the set's time.
 - `status` answers exactly for the armed timers, with the interval, the time to the next expiry and what's left of the count.
 - Disarming withdraws the signal, and the timer gives no other until it's rearmed. A removed timer never comes back.
-- `deliver` takes the oldest pending signal, and returns none only if there isn't one. While a signal waits, no other timer is heard from twice, and none that wasn't already pending is heard from at all, whatever their first delays.
-- Adding, rearming, disarming or removing a timer, or taking its signal, changes no other timer. Every armed timer has a handler, and keeps the one that it was added with.
+- `deliver` takes the oldest pending signal, and returns none only if there isn't one. While a signal waits, no other timer is heard from twice, and none that wasn't already pending is heard from at all, whatever their first delays and however often they're triggered.
+- Adding, rearming, triggering, disarming or removing a timer, or taking its signal, changes no other timer. Every armed timer has a handler, and keeps the one that it was added with.
 - `wait` returns `:pending` only if a signal is pending, `:none_armed` exactly when no timer is armed, and `:interrupted` exactly when a sleep was cut short. `run` succeeds only for one of the last two reasons.
 - `wait` sleeps before it returns `:pending`, if only for 0s, and stops at the first sleep that's cut short. Each of its sleeps has an end, and is no longer than `time_to_signal`.
 - `run` waits before each delivery, and delivers only if that wait returned `:pending`.
@@ -118,9 +121,10 @@ The proofs are about calls that return or fail, so they don't say that `wait` ev
 
 **Only tested:**
 - That `deliver` runs the signal's own handler, once, passes on its failure, and makes no other change to the timers.
+- That `trigger` doesn't run the handler itself.
 - That `wait` returns as soon as it wakes to a pending signal, and that its sleep gives other tasks a turn.
 - That `run` delivers after every such wait, passes on a failure, and does nothing else.
 - That `scope` starts a set empty and from the present, and that no two sets share an id.
 - The fake clock, and the three examples above.
 
-A `TimerSet` is also compared with a model that counts every tick, over drawn histories in which the clock jumps both ways, timers have first delays and counts, and handlers add, rearm, disarm, remove, wait, deliver and fail.
+A `TimerSet` is also compared with a model that counts every tick, over drawn histories in which the clock jumps both ways, timers have first delays and counts, and handlers add, rearm, trigger, disarm, remove, wait, deliver and fail.
