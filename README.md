@@ -99,30 +99,41 @@ test "a jump is one signal, and going back is none" with timers {
 ## What's proved
 
 These are proved of a `TimerSet`'s own calls (timers.stet), and of any sequence of them (proved.stet), for any timers and any readings of the clock.
-- The set's time is the latest that it has read from `Clock.monotonic`, and nothing expires until the clock passes that, except by a trigger or a first delay of zero.
-- A timer has at most one pending signal, and has one exactly when it has expired since its last delivery or disarming.
-- A signal's overrun is those expiries minus one, up to the cap, and taking the signal resets them. Rearming keeps those expiries, and the signal's place in the queue.
-- A timer expires after its first delay and then at whole intervals, by the set's time, however late its signals are taken. A first delay of zero adds one expiry at once, and a signal that it posts goes behind all that are pending.
-- `trigger` returns true exactly for an armed timer of the set that has no count, and otherwise changes nothing. It adds one expiry, due at the set's time, and moves no regular expiry. A signal that it posts goes behind all that are pending, and one that was pending keeps its place and its earliest due time.
-- A timer with a count never expires more often than that, even if you try to trigger it. Left alone, it's armed until its last signal is taken, and by then its signals account for exactly that count, unless one was at the cap. A signal is the last exactly when no expiry is to come.
-- A signal's due times are those of its earliest and latest expiries, even across a rearm or beyond the cap. Each is the time of an arming, plus its first delay, plus whole intervals, or else the time of a trigger, and neither is later than the set's time.
-- `status` answers exactly for the armed timers, with the interval, the time to the next expiry and what's left of the count.
-- Disarming withdraws the signal, and the timer gives no other until it's rearmed. A removed timer never comes back.
-- `deliver` takes the oldest pending signal, and returns none only if there isn't one. While a signal waits, no other timer is heard from twice, and none that wasn't already pending is heard from at all, whatever their first delays and however often they're triggered.
-- Adding, rearming, triggering, disarming or removing a timer, or taking its signal, changes no other timer. Every armed timer has a handler, and keeps the one that it was added with.
-- `wait` returns `:pending` only if a signal is pending, `:none_armed` exactly when no timer is armed, and `:interrupted` exactly when a sleep was cut short. `run` succeeds only for one of the last two reasons.
-- `wait` sleeps before it returns `:pending`, if only for 0s, and stops at the first sleep that's cut short. Each of its sleeps has an end, and is no longer than `time_to_signal`.
-- `run` waits before each delivery, and delivers only if that wait returned `:pending`.
-- `time_to_signal` is exactly how far the clock has to get beyond the set's time for a signal to be pending.
 
-The proofs are about calls that return or fail, so they don't say that `wait` ever returns. They stop once `deliver` has taken a signal, and take up again at each call that its handler makes on the set.
+Expiries:
+- The set's time is the latest time that it has read from `Clock.monotonic`. Nothing expires until the clock passes that, except by a trigger or a first delay of zero.
+- A timer expires after its first delay and then at whole intervals, by the set's time, however late its signals are taken. With a first delay of zero, it expires during the call.
+- `trigger` returns true exactly for an armed timer of the set that has no count. It then adds one expiry, due at the set's time, and moves no regular expiry. When it returns false, it changes nothing.
+- Once a timer is armed with a count, it never expires more often than that, even if you try to trigger it. Unless you rearm, disarm or remove it, it's armed until its last signal is taken. By then its signals account for exactly that count, unless one was at the cap. Expiries that were still pending from before a rearm come on top of the count.
+
+Signals:
+- A timer has at most one pending signal, and has one exactly when it has expired since its last delivery or disarming.
+- A signal's overrun is those expiries minus one, up to the cap, and taking the signal resets them. Rearming keeps them.
+- A signal's due times are those of its earliest and latest expiries, even across a rearm or beyond the cap. Each is either the time of a trigger, or the time of an arming plus its first delay plus whole intervals. No due time is later than the set's time.
+- A signal is the last exactly when no expiry is to come.
+- Disarming withdraws the signal, and the timer gives no other until it's rearmed. A removed timer never comes back.
+
+The queue:
+- `deliver` takes the oldest pending signal, and returns none only if there isn't one.
+- A signal that's posted by a trigger or a first delay of zero goes behind all that are pending. One that's already pending keeps its place when its timer is triggered or rearmed.
+- No timer starves another. Once a signal is pending, only the timers that were pending too can go before it, and each just once, however often they're triggered or rearmed.
+- Adding, rearming, triggering, disarming or removing a timer, or taking its signal, changes no other timer. Every armed timer has a handler, and keeps the one that it was added with.
+
+Asking and waiting:
+- `status` answers exactly for the armed timers, with the interval, the time to the next expiry and what's left of the count.
+- `time_to_signal` is exactly how far the clock has to get beyond the set's time for a signal to be pending.
+- `wait` returns `:pending` only if a signal is pending, `:none_armed` exactly when no timer is armed, and `:interrupted` exactly when a sleep was cut short.
+- `wait` sleeps before it returns `:pending`, if only for 0s, and stops at the first sleep that's cut short. Each of its sleeps has an end, and is no longer than `time_to_signal`.
+- `run` waits before each delivery, and delivers only if that wait returned `:pending`. Unless it fails, it returns only when no timer is armed or a sleep was cut short.
+
+The proofs are about calls that return or fail, so they don't say that `wait` ever returns. Nor do they look inside a handler, though they cover each call that it makes on the set.
 
 **Checked at run time, on every call:** that an interval is above zero, a first delay isn't negative and a count is one or more, and that `rearm`, `disarm` and `remove` are given a timer that the set has.
 
 **Only tested:**
 - That `deliver` runs the signal's own handler, once, passes on its failure, and makes no other change to the timers.
-- That `trigger` doesn't run the handler itself.
-- That `wait` returns as soon as it wakes to a pending signal, and that its sleep gives other tasks a turn.
+- That a handler runs only on delivery, and not during a trigger or an arming with a first delay of zero.
+- That `wait` sleeps for the time that's left and doesn't spin, that it returns as soon as it wakes to a pending signal, and that its sleep gives other tasks a turn.
 - That `run` delivers after every such wait, passes on a failure, and does nothing else.
 - That `scope` starts a set empty and from the present, and that no two sets share an id.
 - The fake clock, and the three examples above.
