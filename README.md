@@ -72,7 +72,7 @@ demo/main.stet is a longer example, whose handlers share state.
 - Missed expiries use up a count too, so if you fall behind, a handler runs fewer times than that. A timer that has run out is armed until its last signal is taken. Then it stays in the set, until you rearm or remove it.
 - An interval has to be above zero, a first delay zero or more, and a count one or more, and `rearm`, `disarm` and `remove` need a timer that the set has. Anything else panics, so check outside input with `timers.Interval.of`, `FirstDelay.of`, `Count.of` or `set.has`. Deal with a refusal first, as in `count: timers.Count.of(n) else fail …`, since passing none is the same as leaving the argument out.
 - A handler may do I/O and wait. It may fail with an `error.Error`, as in `io.read(path) catch e { fail e.error() }`. That passes out of `deliver` or `run`, and you can call them again.
-- One task owns a set. Its loop and its handlers can change timers at any time, and other tasks have to send it a message. Race `wait` against your inbox, and then call `deliver`, as tests/messages.tests does. Racing `run` would cancel a handler's I/O.
+- One task owns a set. Its loop and its handlers can change timers at any time, and other tasks have to send it a message. Race `wait` against your inbox, and then call `deliver`, as demo/messages.stet does. Racing `run` would cancel a handler's I/O.
 - Adding a timer, triggering one or delivering a signal takes about a microsecond with a million timers, however many ticks were missed.
 
 ## Testing your loop

@@ -1,15 +1,6 @@
-// Other tasks change a set's timers by sending messages to the task that owns it.
 import clock
-import queue
 import sim
-import tasks
-import timers { Interval, TimerId, TimerSet }
-
-type Message = rearm(TimerId, Interval) | disarm(TimerId) | stop
-
-shared port Inbox = queue.Queue<Message> { handle }
-
-fn inbox(take request: queue.Request<Message>) -> queue.Response<Message> { Inbox.handle(request) }
+import system { FakeLog, FakeStdout }
 
 // Handlers record here that they got to the end of their work.
 port Polls {
@@ -23,26 +14,6 @@ Journal is Polls {
 }
 
 with timers, Polls = Journal {}, Inbox = queue.Queue<Message>.new(8)
-
-// Only the wait is in the race, so a message never cancels a handler.
-fn serve(edit set: TimerSet) {
-  loop {
-    _ = tasks.race(
-      () => if set.wait() is :none_armed { _ = tasks.sleep(forever) },
-      () => queue.wait_for_item(inbox),
-    )
-
-    for message in queue.drain(inbox) {
-      match message {
-        :rearm(timer, interval) => set.rearm(timer, interval)
-        :disarm(timer) => set.disarm(timer)
-        :stop => return
-      }
-    }
-
-    set.deliver()
-  }
-}
 
 fn add_poll(edit set: TimerSet, name: Text, interval: Interval) -> TimerId {
   set.add(interval, (_, _) => if tasks.sleep(30ms) is :woke { Polls.finish(name) })
@@ -79,4 +50,12 @@ test "other tasks rearm and disarm timers while the owner waits or runs a handle
   }))
 
   expect Polls.names == ["sensor", "gauge", "gauge"]
+}
+
+test "the example speeds its sensor up, and then stops" {
+  var stdout = FakeStdout.new()
+  code = with Console = edit stdout, Log = FakeLog.new() { main() }
+  expect code == 0
+  expect stdout.out.utf8_lossy().lines()
+    == ["the poll for 400ms", "the poll for 800ms", "the poll for 1200ms", "the poll for 1400ms"]
 }

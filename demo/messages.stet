@@ -1,0 +1,49 @@
+// Other tasks change a set's timers by sending messages to the task that owns it.
+import queue
+import tasks
+import timers { Interval, TimerId, TimerSet }
+
+type Message = rearm(TimerId, Interval) | disarm(TimerId) | stop
+
+shared port Inbox = queue.Queue<Message> { handle }
+
+fn inbox(take request: queue.Request<Message>) -> queue.Response<Message> { Inbox.handle(request) }
+
+// Only the wait is in the race, so a message never cancels a handler.
+fn serve(edit set: TimerSet) {
+  loop {
+    _ = tasks.race(
+      () => if set.wait() is :none_armed { _ = tasks.sleep(forever) },
+      () => queue.wait_for_item(inbox),
+    )
+
+    for message in queue.drain(inbox) {
+      match message {
+        :rearm(timer, interval) => set.rearm(timer, interval)
+        :disarm(timer) => set.disarm(timer)
+        :stop => return
+      }
+    }
+
+    set.deliver()
+  }
+}
+
+// Speeds the sensor up after a second, and stops the loop half a second later.
+fn control(sensor: TimerId) {
+  if tasks.sleep(1s) is :woke { _ = queue.put(inbox, :rearm(sensor, 200ms)) }
+  if tasks.sleep(500ms) is :woke { _ = queue.put(inbox, :stop) }
+}
+
+fn main() {
+  with Inbox = queue.Queue<Message>.new(8) {
+    start = Clock.monotonic()
+    timers.scope(set => {
+      sensor = set.add(400ms, (signal, _) => {
+        Console.print("the poll for {(signal.latest_due - start).ms()}ms")
+      })
+
+      _ = tasks.all(() => serve(edit set), () => control(sensor))
+    })
+  }
+}
