@@ -1,55 +1,132 @@
 import clock
+import error
 import sim
 import system { FakeLog, FakeStdout }
 
-// Handlers record here that they got to the end of their work.
-port Polls {
-  finish(name: Text)
+// One run of a handler. Its times are from when the set was made.
+data Work { name: Text, from: Duration, to: Duration, is_whole: Bool = true }
+
+port Notes {
+  note(work: Work)
+  elapsed() -> Duration
 }
 
-shared type Journal { names: List<Text> = [] }
+shared type Journal { start: MonotonicTime = MonotonicTime.distant_past(), work: List<Work> = [] }
 
-Journal is Polls {
-  fn finish(edit self, name: Text) { @names.push(name) }
+Journal is Notes {
+  fn note(edit self, work: Work) { @work.push(work) }
+  fn elapsed(self) -> Duration { clock.since(@start) }
 }
 
-with timers, Polls = Journal {}, Inbox = queue.Queue<Message>.new(8)
+with timers, Notes = Journal {}, Inbox = queue.Queue<Message>.new(8)
 
-fn add_poll(edit set: TimerSet, name: Text, interval: Interval) -> TimerId {
-  set.add(interval, (_, _) => if tasks.sleep(30ms) is :woke { Polls.finish(name) })
+// Calls `body` with a new set. The order of tasks varies, but no task wakes late, so times are
+// exact.
+fn with_set(body: scope fn(edit TimerSet) fails error.Error) {
+  sim.set_max_delay(0s)
+  Notes.start = Clock.monotonic()
+  simulate(only: [], () => timers.scope(set => body(edit set)))
 }
 
-fn send_at(start: MonotonicTime, time: Duration, message: Message) {
-  expect tasks.sleep(time - clock.since(start)) is :woke and queue.put(inbox, message)
+fn work(name: Text, length: Duration) {
+  from = Notes.elapsed()
+  is_whole = tasks.sleep(length) is :woke
+  Notes.note(Work { name, from, to: Notes.elapsed(), is_whole })
+}
+
+fn add_poll(
+  edit set: TimerSet,
+  name: Text,
+  interval: Interval,
+  length: Duration = 30ms,
+) -> TimerId {
+  set.add(interval, (_, _) => work(name, length))
+}
+
+fn sleep_until(time: Duration) { expect tasks.sleep(time - Notes.elapsed()) is :woke }
+
+fn send_at(time: Duration, message: Message) {
+  sleep_until(time)
+  expect queue.put(inbox, message)
+}
+
+type Interruption = deadline | cancel
+
+fn serve_until(edit set: TimerSet, time: Duration, interruption: Interruption) {
+  match interruption {
+    :deadline => _ = tasks.within(time - Notes.elapsed(), () => serve(edit set))
+    :cancel => tasks.cancel_when(() => serve(edit set), () => sleep_until(time))
+  }
 }
 
 test "other tasks rearm and disarm timers while the owner waits or runs a handler" {
-  // The order of tasks varies. A sender that woke late would miss the handler that it aims at.
-  sim.set_max_delay(0s)
-  simulate(only: [], () => timers.scope(set => {
-    start = Clock.monotonic()
+  with_set(set => {
     sensor = add_poll(edit set, "sensor", 1s)
     gauge = add_poll(edit set, "gauge", 1s)
-    _ = tasks.cancel_when(
+    _ = tasks.all(
       () => serve(edit set),
-      () => {
-        _ = tasks.all(
-          // Both come during the sensor's handler, while the gauge's signal is pending.
-          () => send_at(start, 1015ms, :disarm(gauge)),
-          () => send_at(start, 1015ms, :rearm(sensor, 1h)),
 
-          // The first ends a sleep of an hour, and the last comes while no timer is armed.
-          () => send_at(start, 2s, :disarm(sensor)),
-          () => send_at(start, 3s, :rearm(gauge, 1s)),
-          () => send_at(start, 5500ms, :stop),
-        )
+      // Both come during the sensor's handler, while the gauge's signal is pending.
+      () => send_at(1015ms, :disarm(gauge)),
+      () => send_at(1015ms, :rearm(sensor, 1h)),
 
-        _ = tasks.sleep(forever)
-      },
+      // The first ends a sleep of an hour, and the last comes while no timer is armed.
+      () => send_at(2s, :disarm(sensor)),
+      () => send_at(3s, :rearm(gauge, 1s)),
+      () => send_at(5500ms, :stop),
     )
-  }))
+  })
 
-  expect Polls.names == ["sensor", "gauge", "gauge"]
+  expect Notes.work == [
+    Work { name: "sensor", from: 1s, to: 1030ms },
+    Work { name: "gauge", from: 4s, to: 4030ms },
+    Work { name: "gauge", from: 5s, to: 5030ms },
+  ]
+}
+
+test "the loop polls until a deadline or a cancel, and leaves its timer armed" {
+  interruption = each(Interruption.all)
+  with_set(set => {
+    sensor = add_poll(edit set, "sensor", 400ms)
+    serve_until(edit set, 1s, interruption)
+    expect Notes.elapsed() == 1s and set.is_armed(sensor)
+  })
+
+  expect Notes.work == [
+    Work { name: "sensor", from: 400ms, to: 430ms },
+    Work { name: "sensor", from: 800ms, to: 830ms },
+  ]
+}
+
+test "a loop with no timer returns at a deadline or a cancel" {
+  interruption = each(Interruption.all)
+  with_set(set => {
+    serve_until(edit set, 1s, interruption)
+    expect Notes.elapsed() == 1s
+  })
+}
+
+test "after a deadline or a cancel, a pending signal's handler doesn't start" {
+  interruption = each(Interruption.all)
+  with_set(set => {
+    _ = add_poll(edit set, "a", 100ms, 50ms)
+    b = add_poll(edit set, "b", 100ms)
+    serve_until(edit set, 120ms, interruption)
+    expect Notes.elapsed() == 120ms and set.is_pending(b)
+  })
+
+  expect Notes.work == [Work { name: "a", from: 100ms, to: 120ms, is_whole: false }]
+}
+
+test "a message during a handler lets it finish, and the deadline still ends the loop" {
+  with_set(set => {
+    sensor = add_poll(edit set, "sensor", 100ms)
+    _ = tasks.all(() => serve_until(edit set, 1s, :deadline), () => send_at(110ms, :disarm(sensor)))
+
+    expect Notes.elapsed() == 1s
+  })
+
+  expect Notes.work == [Work { name: "sensor", from: 100ms, to: 130ms }]
 }
 
 test "the example speeds its sensor up, and then stops" {
