@@ -29,6 +29,7 @@ fn with_set(body: scope fn(edit TimerSet) fails error.Error) {
 }
 
 fn work(name: Text, length: Duration) {
+  expect not tasks.is_canceled()
   from = Notes.elapsed()
   is_whole = tasks.sleep(length) is :woke
   Notes.note(Work { name, from, to: Notes.elapsed(), is_whole })
@@ -135,4 +136,53 @@ test "the example speeds its sensor up, and then stops" {
   expect code == 0
   expect stdout.out.utf8_lossy().lines()
     == ["the poll for 400ms", "the poll for 800ms", "the poll for 1200ms", "the poll for 1400ms"]
+}
+
+// Drawn runs. Their times are a few whole milliseconds, so expiries, messages and the ending often
+// come at the same instant, or during a handler.
+
+type Millis = Int where 0 <= it <= 12
+type Period = Millis where it > 0
+type Slot = Int where 0 <= it <= 2
+data Poll { interval: Period, length: Millis }
+type Order = rearm(Slot, Period) | disarm(Slot)
+
+// Each order comes after a pause. They all fit in the inbox, so the sender is never held up.
+type Orders = List<(Millis, Order)> where it.size <= 7
+
+// The loop is ended a `last_pause` after the last order.
+data Run { polls: [Poll; 3], orders: Orders, last_pause: Millis }
+
+fn Run.end(self) -> Duration { (@orders.sum(((pause, _)) => pause) + @last_pause) * 1ms }
+
+fn Run.add_timers(self, edit set: TimerSet) -> List<TimerId> {
+  var ids = List<TimerId>()
+  for slot, poll in @polls {
+    ids.push(add_poll(edit set, "{slot}", poll.interval * 1ms, poll.length * 1ms))
+  }
+
+  ids
+}
+
+fn Run.send_orders(self, ids: [TimerId]) {
+  for (pause, order) in @orders {
+    send_at(Notes.elapsed() + pause * 1ms, match order {
+      :rearm(slot, interval) => :rearm(ids[slot], interval * 1ms)
+      :disarm(slot) => :disarm(ids[slot])
+    })
+  }
+}
+
+test "whatever it's doing, the loop returns at a deadline or a cancel, and starts nothing more" (
+  run: Run,
+  interruption: Interruption,
+) {
+  with_set(set => {
+    ids = run.add_timers(edit set)
+    _ = tasks.all(() => serve_until(edit set, run.end(), interruption), () => run.send_orders(ids))
+    expect Notes.elapsed() == run.end()
+  })
+
+  // Only the ending cuts work short. `work` checks that none starts after it.
+  for done in Notes.work { expect done.is_whole or done.to == run.end() }
 }
