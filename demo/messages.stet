@@ -17,6 +17,9 @@ fn serve(edit set: TimerSet) {
       () => queue.wait_for_item(inbox),
     )
 
+    // The race can't tell us this, since it cancels one of its own sides every time.
+    if tasks.is_canceled() { return }
+
     for message in queue.drain(inbox) {
       match message {
         :rearm(timer, interval) => set.rearm(timer, interval)

@@ -130,6 +130,19 @@ test "a message during a handler lets it finish, and the deadline still ends the
   expect Notes.work == [Work { name: "sensor", from: 100ms, to: 130ms }]
 }
 
+test "a message that's waiting at a deadline or a cancel stays in the inbox" {
+  interruption = each(Interruption.all)
+  with_set(set => {
+    sensor = add_poll(edit set, "sensor", 100ms)
+    _ = tasks.all(
+      () => serve_until(edit set, 120ms, interruption),
+      () => send_at(110ms, :disarm(sensor)),
+    )
+
+    expect set.is_armed(sensor) and queue.drain(inbox) == [:disarm(sensor)]
+  })
+}
+
 test "the example speeds its sensor up, and then stops" {
   var stdout = FakeStdout.new()
   code = with Console = edit stdout, Log = FakeLog.new() { main() }
