@@ -143,6 +143,36 @@ test "a message that's waiting at a deadline or a cancel stays in the inbox" {
   })
 }
 
+test "messages about a timer that has removed itself are passed over" {
+  with_set(set => {
+    a = set.add(100ms, count: 1, (signal, own_set) => {
+      work("a", 100ms)
+      own_set.remove(signal.timer)
+    })
+
+    b = add_poll(edit set, "b", 300ms)
+    _ = tasks.all(
+      () => serve(edit set),
+      () => {
+        for message in [Message.disarm(a), :rearm(a, 100ms), :rearm(b, 250ms)] {
+          send_at(150ms, message)
+        }
+
+        send_at(1s, :stop)
+      },
+    )
+
+    expect Notes.elapsed() == 1s and not set.has(a)
+  })
+
+  expect Notes.work == [
+    Work { name: "a", from: 100ms, to: 200ms },
+    Work { name: "b", from: 450ms, to: 480ms },
+    Work { name: "b", from: 700ms, to: 730ms },
+    Work { name: "b", from: 950ms, to: 980ms },
+  ]
+}
+
 test "the example speeds its sensor up, and then stops" {
   var stdout = FakeStdout.new()
   code = with Console = edit stdout, Log = FakeLog.new() { main() }
