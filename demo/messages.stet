@@ -1,4 +1,7 @@
 // Other tasks change a set's timers by sending messages to the task that owns it.
+
+must only panic explicitly
+
 import queue
 import tasks
 import timers { Interval, TimerId, TimerSet }

@@ -186,8 +186,10 @@ test "the example speeds its sensor up, and then stops" {
 
 type Millis = Int where 0 <= it <= 12
 type Period = Millis where it > 0
-type Slot = Int where 0 <= it <= 2
-data Poll { interval: Period, length: Millis }
+data Poll { interval: Period, length: Millis, removes_itself: Bool }
+
+// One of the three polls, or else a timer of another set.
+type Slot = Int where 0 <= it <= 3
 type Order = rearm(Slot, Period) | disarm(Slot)
 
 // Each order comes after a pause. They all fit in the inbox, so the sender is never held up.
@@ -201,9 +203,13 @@ fn Run.end(self) -> Duration { (@orders.sum(((pause, _)) => pause) + @last_pause
 fn Run.add_timers(self, edit set: TimerSet) -> List<TimerId> {
   var ids = List<TimerId>()
   for slot, poll in @polls {
-    ids.push(add_poll(edit set, "{slot}", poll.interval * 1ms, poll.length * 1ms))
+    ids.push(set.add(poll.interval * 1ms, (signal, own_set) => {
+      work("{slot}", poll.length * 1ms)
+      if poll.removes_itself { own_set.remove(signal.timer) }
+    }))
   }
 
+  ids.push(timers.scope(other => other.add(1s, (_, _) => {})))
   ids
 }
 
@@ -214,6 +220,19 @@ fn Run.send_orders(self, ids: [TimerId]) {
       :disarm(slot) => :disarm(ids[slot])
     })
   }
+}
+
+// The interval that a poll has after all of the orders, or none if they leave it disarmed.
+fn Run.final_interval(self, slot: Int) -> Duration? {
+  var interval: Duration? = @polls[slot].interval * 1ms
+  for (_, order) in @orders {
+    match order {
+      :rearm(target, period) => if target == slot { interval = period * 1ms }
+      :disarm(target) => if target == slot { interval = none }
+    }
+  }
+
+  interval
 }
 
 test "whatever it's doing, the loop returns at a deadline or a cancel, and starts nothing more" (
@@ -228,4 +247,27 @@ test "whatever it's doing, the loop returns at a deadline or a cancel, and start
 
   // Only the ending cuts work short. `work` checks that none starts after it.
   for done in Notes.work { expect done.is_whole or done.to == run.end() }
+}
+
+test "the loop carries out, in order, every message about a timer that the set has" (run: Run) {
+  with_set(set => {
+    ids = run.add_timers(edit set)
+    _ = tasks.all(
+      () => serve(edit set),
+      () => {
+        run.send_orders(ids)
+        send_at(run.end(), :stop)
+      },
+    )
+
+    for slot, poll in run.polls {
+      if poll.removes_itself and Notes.work.any(done => done.name == "{slot}") {
+        expect not set.has(ids[slot])
+      } else {
+        expect set.has(ids[slot]) and set.status(ids[slot])?.interval == run.final_interval(slot)
+      }
+    }
+  })
+
+  expect Notes.work.all(done => done.is_whole)
 }
