@@ -14,6 +14,7 @@
 8. A timer with a count never expires more often than that. If I leave it alone, its signals account for exactly that count, each as one plus its overrun, short of the cap.
 9. A trigger never moves a timer's beat: its regular expiries all come just when they would have, even one that's due at the same instant.
 10. The message loop that README.md recommends returns on a cancel or a deadline, and starts no handler afterward.
+11. No message makes that loop panic, or cuts a handler's work short.
 
 ## Other rules
 - Without a first delay, it's the interval. Without a count, the timer repeats forever. A negative first delay or a count below one panics, as a zero interval does.

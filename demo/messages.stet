@@ -23,10 +23,11 @@ fn serve(edit set: TimerSet) {
     // The race can't tell us this, since it cancels one of its own sides every time.
     if tasks.is_canceled() { return }
 
+    // A sender can't know whether a timer will still be in the set when its message arrives.
     for message in queue.drain(inbox) {
       match message {
-        :rearm(timer, interval) => set.rearm(timer, interval)
-        :disarm(timer) => set.disarm(timer)
+        :rearm(timer, interval) => if set.has(timer) { set.rearm(timer, interval) }
+        :disarm(timer) => if set.has(timer) { set.disarm(timer) }
         :stop => return
       }
     }

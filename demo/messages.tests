@@ -173,6 +173,18 @@ test "messages about a timer that has removed itself are passed over" {
   ]
 }
 
+// Each is its set's first timer, so only the set tells them apart.
+test "messages about another set's timer are passed over" {
+  stranger = timers.scope(set => set.add(1s, (_, _) => {}))
+  message = each(Message.rearm(stranger, 1ms), Message.disarm(stranger))
+  with_set(set => {
+    _ = add_poll(edit set, "sensor", 100ms)
+    _ = tasks.all(() => serve_until(edit set, 150ms, :cancel), () => send_at(0s, message))
+  })
+
+  expect Notes.work == [Work { name: "sensor", from: 100ms, to: 130ms }]
+}
+
 test "the example speeds its sensor up, and then stops" {
   var stdout = FakeStdout.new()
   code = with Console = edit stdout, Log = FakeLog.new() { main() }
