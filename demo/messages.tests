@@ -185,6 +185,23 @@ test "messages about another set's timer are passed over" {
   expect Notes.work == [Work { name: "sensor", from: 100ms, to: 130ms }]
 }
 
+test "once its inbox is closed, the loop carries out what's left and returns" {
+  with_set(set => {
+    a = add_poll(edit set, "a", 400ms)
+    b = add_poll(edit set, "b", 400ms)
+    _ = tasks.all(
+      () => serve(edit set),
+      () => {
+        send_at(1s, :disarm(b))
+        queue.close(inbox)
+      },
+    )
+
+    expect Notes.elapsed() == 1s
+    expect not set.is_armed(b) and set.status(a)?.time_to_expiry == 200ms
+  })
+}
+
 test "the example speeds its sensor up, and then stops" {
   var stdout = FakeStdout.new()
   code = with Console = edit stdout, Log = FakeLog.new() { main() }
