@@ -8,13 +8,21 @@ data Work { name: Text, from: Duration, to: Duration, is_whole: Bool = true }
 
 port Notes {
   note(work: Work)
+  note_dismissal()
+  is_dismissed() -> Bool
   elapsed() -> Duration
 }
 
-shared type Journal { start: MonotonicTime = MonotonicTime.distant_past(), work: List<Work> = [] }
+shared type Journal {
+  start: MonotonicTime = MonotonicTime.distant_past(),
+  work: List<Work> = [],
+  was_dismissed: Bool = false,
+}
 
 Journal is Notes {
   fn note(edit self, work: Work) { @work.push(work) }
+  fn note_dismissal(edit self) { @was_dismissed = true }
+  fn is_dismissed(self) -> Bool { @was_dismissed }
   fn elapsed(self) -> Duration { clock.since(@start) }
 }
 
@@ -29,7 +37,7 @@ fn with_set(body: scope fn(edit TimerSet) fails error.Error) {
 }
 
 fn work(name: Text, length: Duration) {
-  expect not tasks.is_canceled()
+  expect not tasks.is_canceled() and not Notes.is_dismissed()
   from = Notes.elapsed()
   is_whole = tasks.sleep(length) is :woke
   Notes.note(Work { name, from, to: Notes.elapsed(), is_whole })
@@ -49,6 +57,19 @@ fn sleep_until(time: Duration) { expect tasks.sleep(time - Notes.elapsed()) is :
 fn send_at(time: Duration, message: Message) {
   sleep_until(time)
   expect queue.put(inbox, message)
+}
+
+// The ways for another task to end the loop through its inbox.
+type Dismissal = stop | close
+
+fn dismiss_at(time: Duration, dismissal: Dismissal) {
+  sleep_until(time)
+  match dismissal {
+    :stop => expect queue.put(inbox, :stop)
+    :close => queue.close(inbox)
+  }
+
+  Notes.note_dismissal()
 }
 
 type Interruption = deadline | cancel
@@ -202,6 +223,27 @@ test "once its inbox is closed, the loop carries out what's left and returns" {
   })
 }
 
+type Idle = no_timer | timer_far_off | disarmed | run_out | message_passed_over | closed
+
+test "with nothing to do, the loop doesn't wake" {
+  idle = each(Idle.all)
+  with_set(set => {
+    timer = set.add(if idle is :run_out { 1ms } else { 1h }, count: 1, (_, _) => {})
+    if idle is :no_timer | :message_passed_over { set.remove(timer) }
+    _ = tasks.all(
+      () => serve_until(edit set, 1h, :deadline),
+      () => {
+        if idle is :disarmed | :message_passed_over { send_at(1ms, :disarm(timer)) }
+        if idle is :closed { dismiss_at(1ms, :close) }
+        sleep_until(2ms)
+        before = (Inbox.handle.calls.size, Timer.sleep.calls.size)
+        sleep_until(59m)
+        expect (Inbox.handle.calls.size, Timer.sleep.calls.size) == before
+      },
+    )
+  })
+}
+
 test "the example speeds its sensor up, and then stops" {
   var stdout = FakeStdout.new()
   code = with Console = edit stdout, Log = FakeLog.new() { main() }
@@ -278,17 +320,23 @@ test "whatever it's doing, the loop returns at a deadline or a cancel, and start
   for done in Notes.work { expect done.is_whole or done.to == run.end() }
 }
 
-test "the loop carries out, in order, every message about a timer that the set has" (run: Run) {
+test "at a stop or a closed inbox, the loop finishes its handler and its messages, and returns" (
+  run: Run,
+  dismissal: Dismissal,
+) {
   with_set(set => {
     ids = run.add_timers(edit set)
     _ = tasks.all(
       () => serve(edit set),
       () => {
         run.send_orders(ids)
-        send_at(run.end(), :stop)
+        dismiss_at(run.end(), dismissal)
       },
     )
 
+    expect Notes.elapsed() == max(run.end(), Notes.work.last()?.to else 0s)
+
+    // Each message about a timer that the set has was carried out, in order.
     for slot, poll in run.polls {
       if poll.removes_itself and Notes.work.any(done => done.name == "{slot}") {
         expect not set.has(ids[slot])
