@@ -13,7 +13,7 @@
 7. A signal runs its own timer's handler, once.
 8. A timer with a count never expires more often than that. If I leave it alone, its signals account for exactly that count, each as one plus its overrun, short of the cap.
 9. A trigger never moves a timer's beat: its regular expiries all come just when they would have, even one that's due at the same instant.
-10. The message loop that README.md recommends returns on a cancel or a deadline, and starts no handler afterward.
+10. The message loop that README.md recommends returns on a cancel, a deadline or a closed inbox, and starts no handler afterward. It sleeps when it has nothing to do.
 11. No message makes that loop panic, or cuts a handler's work short.
 
 ## Other rules
@@ -39,4 +39,4 @@
 - A `TimerId` is never reused, and means nothing to another set.
 - The fake clock can go back 100 years, or forward about 185. Further out, timers still work, but a call of `Clock.monotonic_micros` panics, since that port only allows a span of 285 years.
 - An interval or a first delay of `forever` is about 31 years, and expires like any other. For a timer that never expires, disarm it.
-- On a cancel or a deadline, the message loop leaves in the inbox any messages that it hasn't yet carried out.
+- The message loop drops no message when it returns. Any that are waiting at a cancel or a deadline, or are behind a message to stop, stay in the inbox.

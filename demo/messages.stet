@@ -23,12 +23,14 @@ fn serve(edit set: TimerSet) {
     // The race can't tell us this, since it cancels one of its own sides every time.
     if tasks.is_canceled() { return }
 
-    // A sender can't know whether a timer will still be in the set when its message arrives.
-    for message in queue.drain(inbox) {
-      match message {
-        :rearm(timer, interval) => if set.has(timer) { set.rearm(timer, interval) }
-        :disarm(timer) => if set.has(timer) { set.disarm(timer) }
-        :stop => return
+    loop {
+      match queue.try_pop(inbox) {
+        // A sender can't know whether its timer will still be in the set when the message arrives.
+        :ok(:rearm(timer, interval)) => if set.has(timer) { set.rearm(timer, interval) }
+        :ok(:disarm(timer)) => if set.has(timer) { set.disarm(timer) }
+        :ok(:stop) => return
+        :done => return  // The inbox is closed, and has no message left.
+        :not_yet => break
       }
     }
 

@@ -223,6 +223,58 @@ test "once its inbox is closed, the loop carries out what's left and returns" {
   })
 }
 
+test "an inbox that's closed during a handler lets it finish, and leaves another's signal pending" {
+  has_message = each(false, true)
+  with_set(set => {
+    a = add_poll(edit set, "a", 100ms)
+    b = add_poll(edit set, "b", 100ms)
+    _ = tasks.all(
+      () => serve(edit set),
+      () => {
+        if has_message { send_at(110ms, :disarm(a)) }
+        dismiss_at(110ms, :close)
+      },
+    )
+
+    expect Notes.elapsed() == 130ms and set.is_armed(a) != has_message and set.is_pending(b)
+  })
+
+  expect Notes.work == [Work { name: "a", from: 100ms, to: 130ms }]
+}
+
+test "a message behind a stop stays in the inbox" {
+  with_set(set => {
+    sensor = add_poll(edit set, "sensor", 100ms)
+    expect queue.put(inbox, :stop) and queue.put(inbox, :disarm(sensor))
+    serve(edit set)
+    expect set.is_armed(sensor) and queue.drain(inbox) == [:disarm(sensor)]
+  })
+}
+
+test "senders that fill the inbox are all heard, each in its own order" {
+  with_set(set => {
+    _ = add_poll(edit set, "sensor", 100ms)
+    var ids = List<TimerId>()
+    for _ in 0..3 { ids.push(add_poll(edit set, "gauge", 1h)) }
+    _ = tasks.all(
+      () => serve(edit set),
+      () => {
+        // They start during the sensor's handler, so they have to wait for room.
+        tasks.each_index(ids.size, sender => {
+          sleep_until(110ms)
+          for minutes in 1..=10 { expect queue.put(inbox, :rearm(ids[sender], minutes * 1m)) }
+        })
+
+        queue.close(inbox)
+      },
+    )
+
+    for timer in ids { expect set.status(timer)?.interval == 10m }
+  })
+
+  expect Notes.work == [Work { name: "sensor", from: 100ms, to: 130ms }]
+}
+
 type Idle = no_timer | timer_far_off | disarmed | run_out | message_passed_over | closed
 
 test "with nothing to do, the loop doesn't wake" {
