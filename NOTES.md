@@ -33,7 +33,7 @@
 - A signal doesn't come again if its handler fails, even if the cause was a cancel during the handler's I/O.
 - A handler may call `deliver` or `run`, and the next handler runs inside it, even if that's its own timer's. So a repeating timer whose handler always calls `run` ends up overflowing the stack.
 - A signal that was pending when the clock was last read stays pending if the clock then goes back. A time that the clock showed only between two readings doesn't count.
-- `wait` sleeps for the time that's left, and then looks at the clock again. So a jump of 2 hours doesn't wake a wait for an hourly timer, and while the clock is stalled or behind, it wakes over and over. With a timer of 10ms and a jump back of a day, that's more sleeps than `stet test` can record.
+- `wait` sleeps for the time that's left, and then looks at the clock again. So a jump of 2 hours doesn't wake a wait for an hourly timer, and while the clock is stalled or behind, it wakes over and over.
 - `wait` lets other tasks run and notices a cancel even when a signal is already pending. `deliver` alone does neither.
 - A signal may gain fields, so a pattern that names them all without `..` may stop compiling.
 - A `TimerId` is never reused, and means nothing to another set.

@@ -96,6 +96,11 @@ test "a jump is one signal, and going back is none" with timers {
 }
 ```
 
+Simulated time has two limits, and either can fail the test of a sound loop:
+
+- **A sleep is rounded up to a whole millisecond.** So an idle loop reports overrun 3 for an interval of 250us. Test with intervals of whole milliseconds, or call `FakeClock.jump(250us)` and then `deliver`, with no wait.
+- **A test fails after 5 million waits.** While the clock is stalled or behind, `wait` sleeps for the time that's left, over and over, so a stall 1ms before an expiry uses them up in 83 minutes. Stall further from the expiry or for less time, or begin the test with `set_time_limit(120s)`, which lifts this limit. A loop that always has a signal pending and never sleeps, as when a handler always triggers its own timer, uses them up in about a second. Have that handler sleep for 1ms, or stop triggering after a few rounds.
+
 ## What's proved
 
 These are proved of a `TimerSet`'s own calls (timers.stet), and of any sequence of them (proved.stet), for any timers and any readings of the clock.

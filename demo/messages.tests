@@ -275,6 +275,19 @@ test "senders that fill the inbox are all heard, each in its own order" {
   expect Notes.work == [Work { name: "sensor", from: 100ms, to: 130ms }]
 }
 
+test "an idle loop keeps up with a timer of 1ms" {
+  with_set(set => {
+    set.add(1ms, (signal, _) => {
+      expect signal.overrun == 0
+      Notes.note(Work { name: "tick", from: Notes.elapsed(), to: Notes.elapsed() })
+    })
+
+    serve_until(edit set, 101ms, :deadline)
+  })
+
+  expect Notes.work.map(done => done.from) == List.filled_by(100, index => (index + 1) * 1ms)
+}
+
 type Idle = no_timer | timer_far_off | disarmed | run_out | message_passed_over | closed
 
 test "with nothing to do, the loop doesn't wake" {
