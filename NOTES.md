@@ -39,4 +39,3 @@
 - A `TimerId` is never reused, and means nothing to another set.
 - The fake clock can go back 100 years, or forward about 185. Further out, timers still work, but a call of `Clock.monotonic_micros` panics, since that port only allows a span of 285 years.
 - An interval or a first delay of `forever` is about 31 years, and expires like any other. For a timer that never expires, disarm it.
-- The message loop drops no message when it returns. Any that are waiting at a cancel or a deadline, or are behind a message to stop, stay in the inbox.

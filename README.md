@@ -72,8 +72,78 @@ demo/main.stet is a longer example, whose handlers share state.
 - Missed expiries use up a count too, so if you fall behind, a handler runs fewer times than that. A timer that has run out is armed until its last signal is taken. Then it stays in the set, until you rearm or remove it.
 - An interval has to be above zero, a first delay zero or more, and a count one or more, and `rearm`, `disarm` and `remove` need a timer that the set has. Anything else panics, so check outside input with `timers.Interval.of`, `FirstDelay.of`, `Count.of` or `set.has`. Deal with a refusal first, as in `count: timers.Count.of(n) else fail …`, since passing none is the same as leaving the argument out.
 - A handler may do I/O and wait. It may fail with an `error.Error`, as in `io.read(path) catch e { fail e.error() }`. That passes out of `deliver` or `run`, and you can call them again.
-- One task owns a set. Its loop and its handlers can change timers at any time, and other tasks have to send it a message. Race `wait` against your inbox, and then call `deliver`, as demo/messages.stet does. Racing `run` would cancel a handler's I/O.
+- One task owns a set. Its loop and its handlers can change timers at any time, and other tasks have to send it a message. The next section has a loop for that.
 - Adding a timer, triggering one or delivering a signal takes about a microsecond with a million timers, however many ticks were missed.
+
+## Changing timers from other tasks
+
+Copy `serve`, with its messages and its inbox, and call it in place of `run`. It races `wait` against the inbox, since racing `run` would cancel a handler's I/O.
+
+```stet
+import queue
+import tasks
+import acme/timers { Interval, TimerId, TimerSet }
+
+type Message = rearm(TimerId, Interval) | disarm(TimerId) | stop
+
+shared port Inbox = queue.Queue<Message> { handle }
+
+fn inbox(take request: queue.Request<Message>) -> queue.Response<Message> { Inbox.handle(request) }
+
+// Runs handlers and carries out messages until it's told to stop, the inbox is closed, a handler
+// fails, or the task is canceled or reaches its deadline.
+fn serve(edit set: TimerSet) {
+  loop {
+    // Only the wait is in the race, so a message never cancels a handler.
+    _ = tasks.race(
+      () => if set.wait() is :none_armed { _ = tasks.sleep(forever) },
+      () => queue.wait_for_item(inbox),
+    )
+
+    // The race's results don't show a cancel or a deadline, since it cancels its own loser too.
+    if tasks.is_canceled() { return }
+
+    loop {
+      match queue.try_pop(inbox) {
+        // A sender can't know whether its timer will still be in the set when the message arrives.
+        :ok(:rearm(timer, interval)) => if set.has(timer) { set.rearm(timer, interval) }
+        :ok(:disarm(timer)) => if set.has(timer) { set.disarm(timer) }
+        :ok(:stop) => return
+        :done => return  // The inbox is closed, and has no message left.
+        :not_yet => break
+      }
+    }
+
+    set.deliver()
+  }
+}
+
+// Speeds the sensor up after a second, and stops the loop half a second later.
+fn control(sensor: TimerId) {
+  if tasks.sleep(1s) is :woke { _ = queue.put(inbox, :rearm(sensor, 200ms)) }
+  if tasks.sleep(500ms) is :woke { _ = queue.put(inbox, :stop) }
+}
+
+fn main() {
+  with Inbox = queue.Queue<Message>.new(8) {
+    start = Clock.monotonic()
+    timers.scope(set => {
+      sensor = set.add(400ms, (signal, _) => {
+        Console.print("the poll for {(signal.latest_due - start).ms()}ms")
+      })
+
+      _ = tasks.all(() => serve(edit set), () => control(sensor))
+    })
+  }
+}
+```
+
+`serve` sleeps when it has nothing to do, and unlike `run`, it carries on when no timer is armed. It carries out messages in order, between handlers, and passes over any that's about a timer that the set doesn't have. It returns:
+
+- **On a cancel or a deadline.** That cuts short the waits of a handler that's running, and no other handler starts.
+- **At `:stop`, or once the inbox is closed.** A handler that's running finishes, the messages that were sent earlier are carried out, and no other handler starts.
+
+A handler's failure passes out of it too. However it ends, it leaves the timers and their pending signals as they are, and any message that it didn't reach stays in the inbox.
 
 ## Testing your loop
 
@@ -131,6 +201,9 @@ Asking and waiting:
 - `wait` sleeps before it returns `:pending`, if only for 0s, and stops at the first sleep that's cut short. Each of its sleeps has an end, and is no longer than `time_to_signal`.
 - `run` waits before each delivery, and delivers only if that wait returned `:pending`. Unless it fails, it returns only when no timer is armed or a sleep was cut short.
 
+The message loop (demo/messages.stet):
+- It only rearms or disarms a timer that the set has, so no message makes those calls panic.
+
 The proofs are about calls that return or fail, so they don't say that `wait` ever returns. Nor do they look inside a handler, though they cover each call that it makes on the set.
 
 **Checked at run time, on every call:** that an interval is above zero, a first delay isn't negative and a count is one or more, and that `rearm`, `disarm` and `remove` are given a timer that the set has.
@@ -141,6 +214,7 @@ The proofs are about calls that return or fail, so they don't say that `wait` ev
 - That `wait` sleeps for the time that's left and doesn't spin, that it returns as soon as it wakes to a pending signal, and that its sleep gives other tasks a turn.
 - That `run` delivers after every such wait, passes on a failure, and does nothing else.
 - That `scope` starts a set empty and from the present, and that no two sets share an id.
-- The fake clock, and the three examples above.
+- All else about the message loop: when it returns, that it sleeps when it's idle, that it carries out messages in order, and that none cuts a handler short. That includes drawn runs, in varied orders of tasks.
+- The fake clock, the limits of simulated time, and the four examples above.
 
 A `TimerSet` is also compared with a model that counts every tick, over drawn histories in which the clock jumps both ways, timers have first delays and counts, and handlers add, rearm, trigger, disarm, remove, wait, deliver and fail.

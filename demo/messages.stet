@@ -1,4 +1,6 @@
 // Other tasks change a set's timers by sending messages to the task that owns it.
+//
+// README.md shows this file from its imports on, and test/readme.sh checks that the two agree.
 
 must only panic explicitly
 
@@ -12,15 +14,17 @@ shared port Inbox = queue.Queue<Message> { handle }
 
 fn inbox(take request: queue.Request<Message>) -> queue.Response<Message> { Inbox.handle(request) }
 
-// Only the wait is in the race, so a message never cancels a handler.
+// Runs handlers and carries out messages until it's told to stop, the inbox is closed, a handler
+// fails, or the task is canceled or reaches its deadline.
 fn serve(edit set: TimerSet) {
   loop {
+    // Only the wait is in the race, so a message never cancels a handler.
     _ = tasks.race(
       () => if set.wait() is :none_armed { _ = tasks.sleep(forever) },
       () => queue.wait_for_item(inbox),
     )
 
-    // The race can't tell us this, since it cancels one of its own sides every time.
+    // The race's results don't show a cancel or a deadline, since it cancels its own loser too.
     if tasks.is_canceled() { return }
 
     loop {

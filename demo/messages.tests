@@ -288,6 +288,18 @@ test "an idle loop keeps up with a timer of 1ms" {
   expect Notes.work.map(done => done.from) == List.filled_by(100, index => (index + 1) * 1ms)
 }
 
+test "a handler's failure passes out of the loop, which can then be called again" {
+  with_set(set => {
+    set.add(100ms, count: 1, (_, _) => fail error.unavailable())
+    _ = add_poll(edit set, "sensor", 100ms)
+    expect serve(edit set) fails error.Error { status: 503, .. }
+    expect Notes.elapsed() == 100ms and Notes.work.is_empty()
+    serve_until(edit set, 150ms, :deadline)
+  })
+
+  expect Notes.work == [Work { name: "sensor", from: 100ms, to: 130ms }]
+}
+
 type Idle = no_timer | timer_far_off | disarmed | run_out | message_passed_over | closed
 
 test "with nothing to do, the loop doesn't wake" {

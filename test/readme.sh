@@ -1,6 +1,6 @@
 #!/bin/sh
 # Follows README.md as a user would: adds the package to a new program, grants what it says to, and
-# runs its three examples.
+# runs its four examples.
 set -eu
 
 package=$PWD
@@ -18,17 +18,22 @@ complain() {
   exit 1
 }
 
-[ "$(grep -c '^```stet$' README.md)" = 3 ] || complain "This script expects three examples."
+[ "$(grep -c '^```stet$' README.md)" = 4 ] || complain "This script expects four examples."
 grant=$(sed -n 's/.*write `\(may use [^`]*\)`.*/\1/p' README.md)
+
+# The message loop that's shown has to be the one that's tested and proved.
+sed -n 's|^import timers|import acme/timers|; /^import/,$p' demo/messages.stet > "$work/loop"
+example 3 | diff "$work/loop" - || complain "The third example differs from demo/messages.stet."
 
 stet new "$work/app" tool empty
 cd "$work/app"
 stet add "$package" acme/timers
 echo "  $grant" >> package.stet
 example 1 > src/main.stet
-mkdir src/samples
+mkdir src/samples src/messages
 example 2 > src/samples/main.stet
-example 3 > src/loop.tests
+example 3 > src/messages/main.stet
+example 4 > src/loop.tests
 
 # In simulated time, the programs' output is exact.
 cat > src/main.tests <<'EOF'
@@ -64,8 +69,24 @@ test "five samples are taken" {
 }
 EOF
 
+cat > src/messages/main.tests <<'EOF'
+import system { FakeLog, FakeStdout }
+
+test "the sensor is sped up, and then the loop stops" {
+  var stdout = FakeStdout.new()
+  code = with Console = edit stdout, Log = FakeLog.new() { main() }
+  expect code == 0
+  expect stdout.out.utf8_lossy().lines() == [
+    "the poll for 400ms",
+    "the poll for 800ms",
+    "the poll for 1200ms",
+    "the poll for 1400ms",
+  ]
+}
+EOF
+
 stet test > "$work/tested" 2>&1 || complain "$(cat "$work/tested")"
-grep -q ' 3 tests passed' "$work/tested" || complain "A test didn't run: $(cat "$work/tested")"
+grep -q ' 4 tests passed' "$work/tested" || complain "A test didn't run: $(cat "$work/tested")"
 
 # On the real clock, the counts depend on the machine's load.
 stet run > "$work/printed"
@@ -73,3 +94,6 @@ stet run > "$work/printed"
 if grep -v '^polling, after missing [0-9][0-9]*$' "$work/printed"; then
   complain "The first example printed something else."
 fi
+
+stet run src/messages/main.stet > "$work/printed"
+grep -q '^the poll for [0-9][0-9]*ms$' "$work/printed" || complain "The third example didn't poll."
