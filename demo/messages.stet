@@ -8,15 +8,17 @@ import queue
 import tasks
 import timers { Interval, TimerId, TimerSet }
 
-type Message = rearm(TimerId, Interval) | disarm(TimerId) | stop
+pub type Message = rearm(TimerId, Interval) | disarm(TimerId) | stop
 
-shared port Inbox = queue.Queue<Message> { handle }
+pub shared port Inbox = queue.Queue<Message> { handle }
 
-fn inbox(take request: queue.Request<Message>) -> queue.Response<Message> { Inbox.handle(request) }
+pub fn inbox(take request: queue.Request<Message>) -> queue.Response<Message> {
+  Inbox.handle(request)
+}
 
 // Runs handlers and carries out messages until it's told to stop, the inbox is closed, a handler
 // fails, or the task is canceled or reaches its deadline.
-fn serve(edit set: TimerSet) {
+pub fn serve(edit set: TimerSet) {
   loop {
     // Only the wait is in the race, so a message never cancels a handler.
     _ = tasks.race(
