@@ -1,7 +1,7 @@
 # Notes
 
 ## Open questions about the spec
-- **Should a timer with a count accept a trigger?** Today it doesn't: nothing happens, and the call says no. The ticket wants an extra expiry on top of all the regular ones, which is one more than the count, and rule 8 forbids that. To accept it, either rule 8 has to leave out triggered expiries, or a trigger has to use up the count. That would drop the timer's last regular expiry, which for a one-shot is its only one.
+None.
 
 ## Rules that must always hold
 1. A timer never has more than one signal pending.
