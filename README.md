@@ -203,8 +203,7 @@ Asking and waiting:
 - `wait` sleeps before it returns `:pending`, if only for 0s, and stops at the first sleep that's cut short. Each of its sleeps has an end, and is no longer than `time_to_signal`.
 - `run` waits before each delivery, and delivers only if that wait returned `:pending`. Unless it fails, it returns only when no timer is armed or a sleep was cut short.
 
-The message loop (demo/messages.stet):
-- It only rearms or disarms a timer that the set has, so no message makes those calls panic.
+One thing is proved of the message loop (demo/messages.stet): it only rearms or disarms a timer that the set has, so no message makes those calls panic.
 
 The proofs are about calls that return or fail, so they don't say that `wait` ever returns. Nor do they look inside a handler, though they cover each call that it makes on the set.
 
