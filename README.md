@@ -47,7 +47,7 @@ demo/main.stet is a longer example, whose handlers share state.
 |-|-|
 | `timers.scope(set => …)` | Makes a `TimerSet` that lasts for the call. Handlers use the providers that surround it. |
 | `set.add(interval, handler, first_delay: …, count: …)` | Adds an armed timer, and returns its `TimerId`. Without a first delay, that's the interval. Without a count, it repeats forever. |
-| `set.rearm(timer, interval, first_delay: …, count: …)` | Restarts a timer from now, armed or not, and replaces all three settings. A pending signal stays, with its overruns, and those don't use up the new count. |
+| `set.rearm(timer, interval, first_delay: …, count: …)` | Restarts a timer from now, armed or not, and replaces all three settings. A pending signal stays, with its overruns, its due times and its place in the queue. Later expiries add to it, and those that it already holds don't use up the new count. |
 | `set.trigger(timer)` | Makes a timer expire once more, now, and keeps its beat. It returns false, and does nothing, if the timer isn't armed, isn't in the set or has a count. |
 | `set.disarm(timer)` | Stops a timer, and withdraws its pending signal. |
 | `set.remove(timer)` | Disarms a timer for good, and frees its handler. |
@@ -63,15 +63,16 @@ demo/main.stet is a longer example, whose handlers share state.
 | `timer` | Whose signal it is. |
 | `overrun` | How many expiries it stands for, minus one, up to the cap. |
 | `earliest_due`, `latest_due` | When the first and the last of those were due, by `Clock.monotonic`. They cover expiries from before a rearm, and those beyond the cap. |
-| `is_last` | That the timer had no expiry to come when the signal was taken. |
+| `is_last` | That the timer had no expiry to come when the signal was taken. So a rearm can make a pending signal no longer the last. |
 
 - Time comes from `Clock.monotonic`, so setting the date doesn't affect a timer.
-- If that clock goes back, the set's time stands still until the clock passes the latest time that the set has read. Every timer is late by that much, even one that's added or rearmed meanwhile.
+- If that clock goes back, the set's time stands still until the clock passes the latest time that the set has read. Every timer is late by that much, even one that's added or rearmed meanwhile: after a jump back of a minute, a new timer of 100ms first expires in 60.1s. A signal that was pending stays pending, and a time that the clock showed only between two readings doesn't count.
 - With a first delay of `0s`, or a trigger that returns true, the timer has expired when the call returns, whatever the clock does. Its signal goes behind all that are pending, unless it already has one, which gains an overrun.
 - A triggered expiry is an extra one, due at the set's time. The regular expiries all come when they would have, so triggers don't undo staggering. A timer with a count refuses a trigger, since it never expires more often than that count.
 - Missed expiries use up a count too, so if you fall behind, a handler runs fewer times than that. A timer that has run out is armed until its last signal is taken. Then it stays in the set, until you rearm or remove it.
 - An interval has to be above zero, a first delay zero or more, and a count one or more, and `rearm`, `disarm` and `remove` need a timer that the set has. Anything else panics, so check outside input with `timers.Interval.of`, `FirstDelay.of`, `Count.of` or `set.has`. Deal with a refusal first, as in `count: timers.Count.of(n) else fail …`, since passing none is the same as leaving the argument out.
 - A handler may do I/O and wait. It may fail with an `error.Error`, as in `io.read(path) catch e { fail e.error() }`. That passes out of `deliver` or `run`, and you can call them again.
+- `wait` sleeps for the time that's left, and then reads the clock again. So a jump of 2 hours doesn't wake a wait for an hourly timer, and while the clock is stalled or behind, it wakes over and over.
 - One task owns a set. Its loop and its handlers can change timers at any time, and other tasks have to send it a message. The next section has a loop for that.
 - Adding a timer, triggering one or delivering a signal takes about a microsecond with a million timers, however many ticks were missed.
 
