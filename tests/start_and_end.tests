@@ -1,25 +1,24 @@
-// First delays and counts. Times are from when the test began.
+// First delays and counts.
 import tasks
 import timers { Count, FakeClock, FirstDelay, Signal, Status, TimerSet }
 
-import ./journal { Heard, Journal, jump_to, signal_of, start_clock }
+import ./journal { Entries, Journal, add_noted, heard, heard_signals, jump_to, note, signal_of }
 
-with timers, Heard = Journal {}
+with timers, Journal = Entries.new()
 
 test "first delays stagger two timers, and one of zero polls at once" {
-  start_clock()
   timers.scope(set => {
-    a = set.add(1s, (signal, _) => Heard.note(signal), first_delay: 0s)
-    b = set.add(1s, (signal, _) => Heard.note(signal), first_delay: 500ms)
-    expect set.is_pending(a) and Heard.calls == []
+    a = add_noted(edit set, "a", 1s, first_delay: 0s)
+    b = add_noted(edit set, "b", 1s, first_delay: 500ms)
+    expect set.is_pending(a) and heard() == []
     _ = tasks.within(2200ms, () => set.run())
     expected = [(0s, a), (500ms, b), (1s, a), (1500ms, b), (2s, a)]
-    expect Heard.calls == expected.map(((time, timer)) => (time, signal_of(timer, 0, time, time)))
+    expect heard_signals()
+      == expected.map(((time, timer)) => (time, signal_of(timer, 0, time, time)))
   })
 }
 
 test "a handler that always rearms with no delay doesn't starve another timer" {
-  start_clock()
   timers.scope(set => {
     a = set.add(100ms, (signal, own_set) => own_set.rearm(signal.timer, 100ms, first_delay: 0s))
     b = set.add(100ms, (_, _) => {})
@@ -31,18 +30,17 @@ test "a handler that always rearms with no delay doesn't starve another timer" {
 
 test "a loop of handlers that arm with no delay still gives a repeating timer every tick" {
   is_new_timer = each(false, true)
-  start_clock()
   timers.scope(set => {
     set.add(
       1h,
       first_delay: 0s,
       (signal, own_set) => work_again(edit own_set, signal, is_new_timer),
     )
-    set.add(100ms, (signal, _) => Heard.note(signal))
+    add_noted(edit set, "gauge", 100ms)
     _ = tasks.within(550ms, () => set.run())
   })
 
-  expect Heard.calls.size == 5 and Heard.calls.all(call => call.1.overrun == 0)
+  expect heard().size == 5 and Journal.entries().all(entry => entry.signal.overrun == 0)
 }
 
 fn work_again(edit set: TimerSet, signal: Signal, is_new_timer: Bool) {
@@ -56,35 +54,32 @@ fn work_again(edit set: TimerSet, signal: Signal, is_new_timer: Bool) {
 }
 
 test "ten staggered sensors don't cost a gauge any redraws" {
-  start_clock()
   timers.scope(set => {
     for index in 0..10 {
       set.add(1s, (_, _) => _ = tasks.sleep(30ms), first_delay: index * 100ms)
     }
 
-    set.add(100ms, (signal, _) => Heard.note(signal))
+    add_noted(edit set, "gauge", 100ms)
     _ = tasks.within(5050ms, () => set.run())
   })
 
-  expect Heard.calls.size == 50 and Heard.calls.all(call => call.1.overrun == 0)
+  expect heard().size == 50 and Journal.entries().all(entry => entry.signal.overrun == 0)
 }
 
 test "a late one-shot has no overrun, and the loop ends once it's delivered" {
-  start_clock()
   timers.scope(set => {
     timer = set.add(750ms, count: 1, (signal, own_set) => {
       expect own_set.has(signal.timer) and not own_set.is_armed(signal.timer)
-      Heard.note(signal)
+      note("once", signal)
     })
 
     jump_to(5s)
     set.run()
-    expect Heard.calls == [(5s, signal_of(timer, 0, 750ms, 750ms, is_last: true))]
+    expect heard_signals() == [(5s, signal_of(timer, 0, 750ms, 750ms, is_last: true))]
   })
 }
 
 test "the expiries that a signal holds at a rearm don't use up the new count" {
-  start_clock()
   timers.scope(set => {
     timer = set.add(100ms, (_, _) => {}, count: 3)
     jump_to(350ms)
@@ -97,7 +92,6 @@ test "the expiries that a signal holds at a rearm don't use up the new count" {
 }
 
 test "a rearm keeps neither the count nor the first delay, even after the last signal" {
-  start_clock()
   timers.scope(set => {
     timer = set.add(100ms, (_, _) => {}, first_delay: 0s, count: 1)
     is_taken = each(false, true)
@@ -110,7 +104,6 @@ test "a rearm keeps neither the count nor the first delay, even after the last s
 }
 
 test "while the clock is behind, a first delay of zero is due at the latest time that was read" {
-  start_clock()
   timers.scope(set => {
     jump_to(1s)
     expect set.deliver() is none
@@ -125,7 +118,6 @@ test "while the clock is behind, a first delay of zero is due at the latest time
 }
 
 test "expiries beyond the cap use up the count, and the due times cover them" {
-  start_clock()
   timers.scope(set => {
     timer = set.add(1us, (_, _) => {}, first_delay: 0s, count: 3_000_000_000)
     jump_to(1h)
@@ -135,18 +127,16 @@ test "expiries beyond the cap use up the count, and the due times cover them" {
 }
 
 test "disarming withdraws a last signal" {
-  start_clock()
   timers.scope(set => {
-    timer = set.add(100ms, (signal, _) => Heard.note(signal), count: 1)
+    timer = add_noted(edit set, "sensor", 100ms, count: 1)
     jump_to(200ms)
     expect set.is_pending(timer) and set.is_armed(timer)
     set.disarm(timer)
-    expect set.deliver() is none and set.wait() == :none_armed and Heard.calls == []
+    expect set.deliver() is none and set.wait() == :none_armed and heard() == []
   })
 }
 
 test "a timer says what's to come, until its last signal is taken" {
-  start_clock()
   timers.scope(set => {
     timer = set.add(100ms, (_, _) => {}, first_delay: 30ms, count: 5)
     jump_to(250ms)
@@ -164,7 +154,6 @@ test "a timer says what's to come, until its last signal is taken" {
 }
 
 test "the time to the next expiry stands still while the clock is behind" {
-  start_clock()
   timers.scope(set => {
     timer = set.add(100ms, (_, _) => {})
     for time in [230ms, -1h, 229ms] {

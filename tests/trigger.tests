@@ -1,19 +1,18 @@
-// Triggering a timer. Times are from when the test began.
+// Triggering a timer.
 import tasks
 import timers { FakeClock, Status }
 
-import ./journal { Heard, Journal, jump_to, signal_of, start_clock }
+import ./journal { Entries, Journal, add_noted, heard, heard_signals, jump_to, signal_of }
 
-with timers, Heard = Journal {}
+with timers, Journal = Entries.new()
 
 test "a trigger posts a signal at once, and the next expiry doesn't move" {
-  start_clock()
   timers.scope(set => {
-    timer = set.add(1s, (signal, _) => Heard.note(signal))
+    timer = add_noted(edit set, "sensor", 1s)
     jump_to(300ms)
-    expect set.trigger(timer) and Heard.calls == []
+    expect set.trigger(timer) and heard() == []
     expect set.deliver() == signal_of(timer, 0, 300ms, 300ms)
-    expect Heard.calls == [(300ms, signal_of(timer, 0, 300ms, 300ms))]
+    expect heard_signals() == [(300ms, signal_of(timer, 0, 300ms, 300ms))]
     expect set.status(timer)
       == Status { interval: 1s, time_to_expiry: 700ms, expiries_to_come: none }
     jump_to(1s)
@@ -22,7 +21,6 @@ test "a trigger posts a signal at once, and the next expiry doesn't move" {
 }
 
 test "each trigger adds an overrun to a pending signal" {
-  start_clock()
   timers.scope(set => {
     timer = set.add(100ms, (_, _) => {})
     jump_to(250ms)
@@ -35,7 +33,6 @@ test "each trigger adds an overrun to a pending signal" {
 }
 
 test "a trigger doesn't replace a regular expiry of the same instant" {
-  start_clock()
   timers.scope(set => {
     timer = set.add(100ms, (_, _) => {})
     jump_to(40ms)
@@ -48,7 +45,6 @@ test "a trigger doesn't replace a regular expiry of the same instant" {
 }
 
 test "a handler that always triggers its own timer doesn't starve another" {
-  start_clock()
   timers.scope(set => {
     a = set.add(100ms, (signal, own_set) => own_set.trigger(signal.timer))
     b = set.add(100ms, (_, _) => {})
@@ -59,7 +55,6 @@ test "a handler that always triggers its own timer doesn't starve another" {
 }
 
 test "while the clock is behind, a trigger is due at the latest time that was read" {
-  start_clock()
   timers.scope(set => {
     timer = set.add(400ms, (_, _) => {})
     jump_to(1s)
@@ -75,7 +70,6 @@ test "while the clock is behind, a trigger is due at the latest time that was re
 }
 
 test "a trigger during the first delay doesn't shorten it" {
-  start_clock()
   timers.scope(set => {
     timer = set.add(1s, (_, _) => {}, first_delay: 5s)
     jump_to(2s)
@@ -90,19 +84,18 @@ test "a trigger during the first delay doesn't shorten it" {
 
 test "a disarmed or removed timer refuses a trigger" {
   timers.scope(set => {
-    a = set.add(100ms, (signal, _) => Heard.note(signal))
-    b = set.add(100ms, (signal, _) => Heard.note(signal))
+    a = add_noted(edit set, "a", 100ms)
+    b = add_noted(edit set, "b", 100ms)
     set.disarm(a)
     set.remove(b)
     expect not set.trigger(a) and not set.trigger(b)
-    expect set.deliver() is none and set.wait() == :none_armed and Heard.calls == []
+    expect set.deliver() is none and set.wait() == :none_armed and heard() == []
   })
 }
 
 // Each is its set's first timer, so only the set tells them apart.
 test "another set's timer is refused, and the set doesn't read the clock for it" {
   stranger = timers.scope(set => set.add(1s, (_, _) => {}))
-  start_clock()
   timers.scope(set => {
     set.add(1s, (_, _) => {})
     jump_to(1h)
@@ -114,7 +107,6 @@ test "another set's timer is refused, and the set doesn't read the clock for it"
 
 test "a timer with a count refuses a trigger, and gives just that count, on its beat" {
   count = each(1, 3)
-  start_clock()
   timers.scope(set => {
     timer = set.add(100ms, (_, _) => {}, count: count)
     jump_to(each(0s, 50ms, 100ms, 250ms, 1s))
@@ -126,7 +118,6 @@ test "a timer with a count refuses a trigger, and gives just that count, on its 
 }
 
 test "the latest arming decides whether a trigger is refused for a count" {
-  start_clock()
   timers.scope(set => {
     timer = set.add(100ms, (_, _) => {}, count: 1)
     set.rearm(timer, 100ms)
@@ -152,10 +143,9 @@ test "disarming withdraws a triggered signal" {
 }
 
 test "presses of Refresh leave two sensors staggered" {
-  start_clock()
   timers.scope(set => {
-    a = set.add(1s, (signal, _) => Heard.note(signal))
-    b = set.add(1s, (signal, _) => Heard.note(signal), first_delay: 500ms)
+    a = add_noted(edit set, "a", 1s)
+    b = add_noted(edit set, "b", 1s, first_delay: 500ms)
     set.add(130ms, first_delay: 600ms, count: 2, (_, own_set) => {
       expect own_set.trigger(b) and own_set.trigger(a)
     })
@@ -163,21 +153,21 @@ test "presses of Refresh leave two sensors staggered" {
     _ = tasks.within(2200ms, () => set.run())
     refreshed = [(600ms, b), (600ms, a), (730ms, b), (730ms, a)]
     expected = [(500ms, b)].list() + refreshed + [(1s, a), (1500ms, b), (2s, a)]
-    expect Heard.calls == expected.map(((time, timer)) => (time, signal_of(timer, 0, time, time)))
+    expect heard_signals()
+      == expected.map(((time, timer)) => (time, signal_of(timer, 0, time, time)))
   })
 }
 
 test "a busy handler that always triggers itself still leaves another timer every tick" {
-  start_clock()
   timers.scope(set => {
     set.add(1h, first_delay: 0s, (signal, own_set) => {
       _ = tasks.sleep(7ms)
       expect own_set.trigger(signal.timer)
     })
 
-    set.add(100ms, (signal, _) => Heard.note(signal))
+    add_noted(edit set, "gauge", 100ms)
     _ = tasks.within(550ms, () => set.run())
   })
 
-  expect Heard.calls.size == 5 and Heard.calls.all(call => call.1.overrun == 0)
+  expect heard().size == 5 and Journal.entries().all(entry => entry.signal.overrun == 0)
 }
