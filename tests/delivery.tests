@@ -1,69 +1,52 @@
+// Overruns, and what handlers can do, one delivery at a time.
 import error
 import io
+import sim
 import system { FakeDisk }
-import timers { FakeClock, Interval, Signal, TimerSet }
+import timers { FakeClock, Interval, TimerSet }
 
-// Handlers record their calls here.
-port Heard {
-  signal(name: Text, overrun: Int)
-}
+import ./journal { Entries, Journal, add_noted, heard, note, signal_of }
 
-shared type Journal { lines: List<Text> = [] }
-
-Journal is Heard {
-  fn signal(edit self, name: Text, overrun: Int) { @lines.push("{name} {overrun}") }
-}
-
-with timers, Heard = Journal {}
-
-fn add_named(edit set: TimerSet, name: Text, interval: Interval) -> ignorable timers.TimerId {
-  set.add(interval, (signal, _) => Heard.signal(name, signal.overrun))
-}
+with timers, Journal = Entries.new()
 
 fn deliver_all(edit set: TimerSet) {
   while set.deliver() is not none {}
 }
 
 test "an overrun is reported once, to the timer's own handler" {
-  start = Clock.monotonic()
   timers.scope(set => {
-    add_named(edit set, "gauge", 250ms)
-    sensor = add_named(edit set, "sensor", 100ms)
+    add_noted(edit set, "gauge", 250ms)
+    sensor = add_noted(edit set, "sensor", 100ms)
     FakeClock.jump(99_999us)
     expect not set.is_pending(sensor) and set.deliver() is none
     FakeClock.jump(450ms)
-    expect set.is_pending(sensor) and Heard.lines == []
-    expect set.deliver() == Signal {
-      timer: sensor,
-      overrun: 4,
-      earliest_due: start + 100ms,
-      latest_due: start + 500ms,
-      is_last: false,
-    }
-
+    expect set.is_pending(sensor) and heard() == []
+    expect set.deliver() == signal_of(sensor, 4, 100ms, 500ms)
     deliver_all(edit set)
     FakeClock.jump(50_001us)
     deliver_all(edit set)
   })
 
-  expect Heard.lines == ["sensor 4", "gauge 1", "sensor 0"]
+  expect heard()
+    == ["sensor at 549.999ms, overrun 4", "gauge at 549.999ms, overrun 1", "sensor at 600ms"]
 }
 
 test "a jump of a thousand years reports the cap" {
   timers.scope(set => {
-    add_named(edit set, "fast", 1us)
-    add_named(edit set, "slow", 1001 * 365 * 24h)
+    add_noted(edit set, "fast", 1us)
+    add_noted(edit set, "slow", 1001 * 365 * 24h)
     FakeClock.jump(1000 * 365 * 24h)
     deliver_all(edit set)
   })
 
-  expect Heard.lines == ["fast 2147483647"] and timers.max_overrun == 2_147_483_647
+  expect heard() == ["fast at {1000 * 365 * 24h}, overrun 2147483647"]
+  expect timers.max_overrun == 2_147_483_647
 }
 
 test "a timer counts from when it's added" {
   timers.scope(set => {
     FakeClock.jump(1h + 30ms)
-    timer = add_named(edit set, "late", 100ms)
+    timer = add_noted(edit set, "late", 100ms)
     FakeClock.jump(99ms)
     expect not set.is_pending(timer)
     FakeClock.jump(1ms)
@@ -73,8 +56,8 @@ test "a timer counts from when it's added" {
 
 test "disarming withdraws only that timer's signal" {
   timers.scope(set => {
-    sensor = add_named(edit set, "sensor", 100ms)
-    add_named(edit set, "gauge", 1s)
+    sensor = add_noted(edit set, "sensor", 100ms)
+    add_noted(edit set, "gauge", 1s)
     FakeClock.jump(1s)
     expect set.is_pending(sensor)
     set.disarm(sensor)
@@ -87,30 +70,30 @@ test "disarming withdraws only that timer's signal" {
     deliver_all(edit set)
   })
 
-  expect Heard.lines == ["gauge 1", "sensor 0"]
+  expect heard() == ["gauge at 2s, overrun 1", "sensor at 2.01s"]
 }
 
 test "rearming keeps the expiries that nobody has looked at yet" {
   timers.scope(set => {
-    sensor = add_named(edit set, "sensor", 100ms)
+    sensor = add_noted(edit set, "sensor", 100ms)
     FakeClock.jump(350ms)
     set.rearm(sensor, 1s)
     FakeClock.jump(1s)
     deliver_all(edit set)
   })
 
-  expect Heard.lines == ["sensor 3"]
+  expect heard() == ["sensor at 1.35s, overrun 3"]
 }
 
 test "a clock that swings back and forth doesn't repeat an expiry" {
   timers.scope(set => {
-    add_named(edit set, "sensor", 100ms)
+    add_noted(edit set, "sensor", 100ms)
     for by in [100ms, -1h, 1h, -1us, 1us, -150ms, 249ms] {
       FakeClock.jump(by)
       deliver_all(edit set)
     }
 
-    expect Heard.lines == ["sensor 0"]
+    expect heard() == ["sensor at 100ms"]
     FakeClock.jump(1ms)
     expect set.deliver()?.overrun == 0
   })
@@ -118,7 +101,7 @@ test "a clock that swings back and forth doesn't repeat an expiry" {
 
 test "a pending signal outlasts a jump back" {
   timers.scope(set => {
-    sensor = add_named(edit set, "sensor", 100ms)
+    sensor = add_noted(edit set, "sensor", 100ms)
     FakeClock.jump(300ms)
     expect set.is_pending(sensor)
     FakeClock.jump(-1h)
@@ -128,11 +111,11 @@ test "a pending signal outlasts a jump back" {
 
 test "a handler can withdraw another's signal, add a timer and remove its own" {
   timers.scope(set => {
-    victim = add_named(edit set, "victim", 200ms)
+    victim = add_noted(edit set, "victim", 200ms)
     once = set.add(100ms, (signal, own_set) => {
       own_set.disarm(victim)
       own_set.remove(signal.timer)
-      add_named(edit own_set, "heir", 1s)
+      add_noted(edit own_set, "heir", 1s)
     })
 
     FakeClock.jump(1s)
@@ -142,7 +125,7 @@ test "a handler can withdraw another's signal, add a timer and remove its own" {
     deliver_all(edit set)
   })
 
-  expect Heard.lines == ["heir 0"]
+  expect heard() == ["heir at 2s"]
 }
 
 test "expiries during a handler go to the next signal" {
@@ -156,13 +139,14 @@ test "expiries during a handler go to the next signal" {
 
 test "a handler's failure reaches the caller, and the timers carry on"
     with Fs, Disk, FileInfo, FileControl = FakeDisk.new() {
+  sim.set_max_delay(0s)  // Otherwise each call of the fake disk takes 2ms.
   timers.scope(set => {
     set.add(100ms, (signal, _) => {
       reading = io.read("sensor") catch e { fail e.error() }
-      Heard.signal(reading.utf8_lossy(), signal.overrun)
+      note(reading.utf8_lossy(), signal)
     })
 
-    add_named(edit set, "gauge", 300ms)
+    add_noted(edit set, "gauge", 300ms)
     FakeClock.jump(300ms)
     expect set.deliver() fails error.Error { cause: :missing, .. }
     deliver_all(edit set)
@@ -171,17 +155,17 @@ test "a handler's failure reaches the caller, and the timers carry on"
     deliver_all(edit set)
   })
 
-  expect Heard.lines == ["gauge 0", "21C 0"]
+  expect heard() == ["gauge at 300ms", "21C at 400ms"]
 }
 
 test "an id never names another timer" {
-  stranger = timers.scope(set => add_named(edit set, "stranger", 1s))
+  stranger = timers.scope(set => add_noted(edit set, "stranger", 1s))
   timers.scope(set => {
-    first = add_named(edit set, "first", 1s)
+    first = add_noted(edit set, "first", 1s)
     FakeClock.jump(1s)
     expect not set.has(stranger) and not set.is_armed(stranger) and not set.is_pending(stranger)
     set.remove(first)
-    second = add_named(edit set, "second", 1s)
+    second = add_noted(edit set, "second", 1s)
     expect Set.of([stranger, first, second]).size == 3
     expect not set.has(first) and set.deliver() is none
   })

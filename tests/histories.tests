@@ -4,11 +4,11 @@
 // are taken by the handler, up to the next `finish` or `give_up`. So handlers do all that a loop
 // can, and that includes delivering. A tick is a millisecond, since simulated sleeps round up to
 // one.
-import clock
 import error
 import timers { FakeClock, Signal, Status, TimerId, TimerSet }
 
 import ../src/model { Arming, Id, Model, ModelSignal, ModelTimer, Shift, ShortPeriod }
+import ./journal { Entries, Journal, elapsed, signal_of }
 
 type Step =
   | add(Arming)
@@ -29,7 +29,6 @@ type Step =
 shared type History {
   steps: List<Step> = [],
   model: Model = Model(),
-  started_at: MonotonicTime = MonotonicTime.distant_past(),
   ids: List<TimerId> = [],
   live: List<Int> = [],
   // The signal that the model has given up, until a handler claims it.
@@ -47,7 +46,7 @@ History is Script {
   }
 }
 
-with timers, Script = History {}
+with timers, Journal = Entries.new(), Script = History {}
 
 test "a set agrees with the model, whatever its handlers do" (
   first_armings: [Arming; 3],
@@ -69,7 +68,6 @@ test "a busy set agrees with the model, whatever its handlers do" (
 
 fn check_history(first_armings: [Arming], steps: [Step]) {
   Script.steps = first_armings.map(arming => Step.add(arming)) + steps
-  Script.started_at = Clock.monotonic()
   timers.scope(set => {
     while not Script.steps.is_empty() { _ = play(edit set) }
 
@@ -140,7 +138,7 @@ fn take_step(edit set: TimerSet, step: Step) {
     }
     :ask_status(number) => {
       advance_model()
-      expect set.status(Script.ids[number]) == Script.model.timer(number).map(status_of)
+      expect set.status(Script.ids[number]) == Script.model.timer(number).map(real_status)
     }
     :ask_time => {
       advance_model()
@@ -173,28 +171,23 @@ fn check_deliver(edit set: TimerSet) {
   }
 
   expect Script.owed is none and not Script.has_handler_failed
-  expect delivered == expected.map(signal_of)
+  expect delivered == expected.map(real_signal)
 }
 
 fn handle(edit set: TimerSet, number: Int, signal: Signal) {
-  expect Script.owed.take().map(signal_of) == signal and signal.timer == Script.ids[number]
+  expect Script.owed.take().map(real_signal) == signal and signal.timer == Script.ids[number]
   expect set.has(signal.timer) and set.is_armed(signal.timer) != signal.is_last
   is_failure = play(edit set)
   Script.has_handler_failed = is_failure
   if is_failure { fail error.unavailable() }
 }
 
-fn signal_of(signal: ModelSignal) -> Signal {
-  Signal {
-    timer: Script.ids[signal.id],
-    overrun: signal.overrun,
-    earliest_due: Script.started_at + signal.earliest_due * 1ms,
-    latest_due: Script.started_at + signal.latest_due * 1ms,
-    is_last: signal.is_last,
-  }
+fn real_signal(signal: ModelSignal) -> Signal {
+  ModelSignal { id, overrun, earliest_due, latest_due, is_last } = signal
+  signal_of(Script.ids[id], overrun, earliest_due * 1ms, latest_due * 1ms, is_last)
 }
 
-fn status_of(timer: ModelTimer) -> Status {
+fn real_status(timer: ModelTimer) -> Status {
   Status {
     interval: timer.interval * 1ms,
     time_to_expiry: if timer.expiries_left == 0 { none } else { timer.left * 1ms },
@@ -209,6 +202,6 @@ fn pick_live(id: Id) -> Int? {
   Script.live.get(Script.live.size - 1 - id) else Script.live.first()
 }
 
-fn reading() -> Int { clock.since(Script.started_at).ms() }
+fn reading() -> Int { elapsed().ms() }
 
 fn advance_model() { Script.model.advance(reading()) }

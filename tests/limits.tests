@@ -1,15 +1,15 @@
 // What README.md says of the limits of simulated time, and of how to keep within them.
-import clock
 import tasks
 import timers { FakeClock }
 
-with timers
+import ./journal { Entries, Journal, elapsed }
+
+with timers, Journal = Entries.new()
 
 test "a sleep is rounded up to a millisecond, so an idle loop overruns a shorter interval" {
   timers.scope(set => {
-    start = Clock.monotonic()
     set.add(250us, (_, _) => {})
-    expect set.wait() == :pending and clock.since(start) == 1ms
+    expect set.wait() == :pending and elapsed() == 1ms
     expect set.deliver()?.overrun == 3
   })
 }
@@ -48,13 +48,12 @@ test "with a time limit, a stall can take more than 5 million waits" {
 
 test "a handler that always triggers its own timer reaches a deadline if it sleeps" {
   timers.scope(set => {
-    start = Clock.monotonic()
     set.add(1s, (signal, own_set) => {
       _ = tasks.sleep(1ms)
       own_set.trigger(signal.timer)
     })
 
     _ = tasks.within(60.5s, () => set.run())
-    expect clock.since(start) == 60.5s
+    expect elapsed() == 60.5s
   })
 }

@@ -1,28 +1,18 @@
-import clock
+// `wait` and `run`, and what the clock and other tasks can do to them.
 import error
 import tasks
-import timers { FakeClock, Signal }
+import timers { FakeClock }
 
-// Handlers record here when they ran, by the fake clock, and with what overrun.
-port Ticks {
-  note(time: Duration, overrun: Int)
-}
+import ./journal { Entries, Journal, elapsed, heard, note }
 
-shared type Journal { seen: List<(Duration, Int)> = [] }
+with timers, Journal = Entries.new()
 
-Journal is Ticks {
-  fn note(edit self, time: Duration, overrun: Int) { @seen.push((time, overrun)) }
-}
-
-with timers, Ticks = Journal {}
-
-// Runs one timer of 100ms for `length` of simulated time. Its handler ends by calling `work`.
-fn run_for(length: Duration, work: fn(Signal)) {
-  start = Clock.monotonic()
+// Runs one timer of 100ms for `length` of simulated time. Its handler ends by calling `finish`.
+fn run_for(length: Duration, finish: fn()) {
   timers.scope(set => {
     set.add(100ms, (signal, _) => {
-      Ticks.note(clock.since(start), signal.overrun)
-      work(signal)
+      note("tick", signal)
+      finish()
     })
 
     _ = tasks.within(length, () => set.run())
@@ -30,19 +20,24 @@ fn run_for(length: Duration, work: fn(Signal)) {
 }
 
 test "a handler's own time doesn't make its timer drift" {
-  run_for(350ms, _ => _ = tasks.sleep(30ms))
-  expect Ticks.seen == [(100ms, 0), (200ms, 0), (300ms, 0)]
+  run_for(350ms, () => _ = tasks.sleep(30ms))
+  expect heard() == ["tick at 100ms", "tick at 200ms", "tick at 300ms"]
 }
 
 test "a handler that's slower than its timer hears what it missed" {
-  run_for(900ms, _ => _ = tasks.sleep(250ms))
-  expect Ticks.seen == [(100ms, 0), (350ms, 1), (600ms, 2), (850ms, 1)]
+  run_for(900ms, () => _ = tasks.sleep(250ms))
+  expect heard() == [
+    "tick at 100ms",
+    "tick at 350ms, overrun 1",
+    "tick at 600ms, overrun 2",
+    "tick at 850ms, overrun 1",
+  ]
 }
 
 test "a loop is silent while another task stalls the clock or runs it backward" {
   is_backward = each(false, true)
   _ = tasks.all(
-    () => run_for(1330ms, _ => {}),
+    () => run_for(1330ms, () => {}),
     () => {
       _ = tasks.sleep(150ms)
       if is_backward { FakeClock.run_backward() } else { FakeClock.stall() }
@@ -53,37 +48,37 @@ test "a loop is silent while another task stalls the clock or runs it backward" 
     },
   )
 
-  expect Ticks.seen == [(100ms, 0), (200ms, 0), (300ms, 0)]
+  expect heard() == ["tick at 100ms", "tick at 200ms", "tick at 300ms"]
 }
 
 test "a jump forward during a sleep is reported when the loop wakes" {
   _ = tasks.all(
-    () => run_for(350ms, _ => {}),
+    () => run_for(350ms, () => {}),
     () => {
       _ = tasks.sleep(150ms)
       FakeClock.jump(1s)
     },
   )
 
-  expect Ticks.seen == [(100ms, 0), (1200ms, 10), (1300ms, 0)]
+  expect heard() == ["tick at 100ms", "tick at 1.2s, overrun 10", "tick at 1.3s"]
 }
 
 test "a loop that never catches up can still be canceled" {
   _ = tasks.race(
-    () => run_for(1h, _ => FakeClock.jump(1s)),
+    () => run_for(1h, () => FakeClock.jump(1s)),
     () => {
-      while Ticks.seen.size < 3 and tasks.yield_now() {}
+      while heard().size < 3 and tasks.yield_now() {}
     },
   )
 
-  expect Ticks.seen.size >= 3
+  expect heard().size >= 3
 }
 
 test "run starts no handler after its deadline, however many signals are pending" {
   timers.scope(set => {
     for _ in 0..5 {
       set.add(100ms, (signal, _) => {
-        Ticks.note(0s, signal.overrun)
+        note("tick", signal)
         _ = tasks.sleep(10ms)
       })
     }
@@ -91,11 +86,11 @@ test "run starts no handler after its deadline, however many signals are pending
     // The deadline comes during the last of these handlers.
     started = each(1..=4)
     _ = tasks.within(95ms + started * 10ms, () => set.run())
-    expect Ticks.seen.size == started
+    expect heard().size == started
 
     // The other signals are still there.
     while set.deliver() is not none {}
-    expect Ticks.seen.size == 5
+    expect heard().size == 5
   })
 }
 
@@ -122,11 +117,10 @@ test "wait announces nothing while the clock stalls or runs backward" {
 test "wait sleeps again until the clock has made up the time that it lost" {
   lost = each(1us, 400ms, 1s, 2500ms)
   timers.scope(set => {
-    start = Clock.monotonic()
     timer = set.add(1s, (_, _) => {})
     FakeClock.jump(-lost)
     expect set.wait() == :pending and set.is_pending(timer)
-    expect 1s <= clock.since(start) < 2s
+    expect 1s <= elapsed() < 2s
   })
 }
 
@@ -141,18 +135,28 @@ test "past a deadline, wait is interrupted but deliver still takes the pending s
   })
 }
 
-test "wait gives other tasks a turn when a signal is already pending, and deliver doesn't" {
+// Counts the turns that another task gets.
+shared port Turns = Counter
+
+port type Counter { so_far: Int = 0 }
+
+pub fn Counter.add_one(edit self) { @so_far += 1 }
+
+pub fn Counter.total(self) -> Int { @so_far }
+
+test "wait gives other tasks a turn when a signal is already pending, and deliver doesn't"
+    with Turns = Counter {} {
   _ = tasks.all(
     () => timers.scope(set => {
       set.add(100ms, (_, _) => {})
-      turns = Ticks.seen.size
+      turns = Turns.total()
       FakeClock.jump(100ms)
-      expect set.deliver() is not none and Ticks.seen.size == turns
+      expect set.deliver() is not none and Turns.total() == turns
       FakeClock.jump(100ms)
-      expect set.wait() == :pending and Ticks.seen.size > turns
+      expect set.wait() == :pending and Turns.total() > turns
     }),
     () => for _ in 0..10 {
-      Ticks.note(0s, 0)
+      Turns.add_one()
       _ = tasks.yield_now()
     },
   )
@@ -174,26 +178,24 @@ test "a timer with the longest interval stays quiet, and doesn't hold up another
 test "wait wakes on time for a signal that's decades away" {
   interval = each(forever - 1ms, forever, forever + 1ms, 100 * 365 * 24h)
   timers.scope(set => {
-    start = Clock.monotonic()
     set.add(interval, (_, _) => {})
-    expect set.wait() == :pending and clock.since(start) == interval
+    expect set.wait() == :pending and elapsed() == interval
     expect set.deliver()?.overrun == 0
   })
 }
 
 test "run ends when a handler fails or disarms the last timer" {
-  start = Clock.monotonic()
   timers.scope(set => {
     set.add(1s, (signal, own_set) => {
-      if clock.since(start) == 2s { fail error.unavailable() }
-      if clock.since(start) == 3s { own_set.rearm(signal.timer, 10s) }
-      if clock.since(start) == 23s { own_set.disarm(signal.timer) }
+      if elapsed() == 2s { fail error.unavailable() }
+      if elapsed() == 3s { own_set.rearm(signal.timer, 10s) }
+      if elapsed() == 23s { own_set.disarm(signal.timer) }
     })
 
     expect set.run() fails error.Error { status: 503, .. }
-    expect clock.since(start) == 2s
+    expect elapsed() == 2s
     set.run()
-    expect clock.since(start) == 23s
+    expect elapsed() == 23s
   })
 }
 
@@ -204,9 +206,13 @@ type Faults = List<Fault> where it.size <= 20
 test "whatever the clock does, a loop reports exactly the intervals that it has covered" (
   faults: Faults,
 ) {
-  simulate(only: [], () => {
-    _ = tasks.all(
-      () => run_for(2s, _ => {}),
+  (added_at, _) = simulate(only: [], () => {
+    tasks.all(
+      () => {
+        start = elapsed()  // A simulation may start this task late.
+        run_for(2s, () => {})
+        start
+      },
       () => {
         for fault in faults {
           _ = tasks.sleep(50ms)
@@ -222,8 +228,8 @@ test "whatever the clock does, a loop reports exactly the intervals that it has 
   })
 
   var reported = 0
-  for (time, overrun) in Ticks.seen {
-    reported += overrun + 1
-    expect reported == time / 100ms
+  for entry in Journal.entries() {
+    reported += entry.signal.overrun + 1
+    expect reported == (entry.at - added_at) / 100ms
   }
 }
