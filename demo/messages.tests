@@ -1,46 +1,23 @@
-import clock
 import error
 import sim
 import system { FakeLog, FakeStdout }
+import timers { Signal }
 
-// One run of a handler. Its times are from when the set was made.
-data Work { name: Text, from: Duration, to: Duration, is_whole: Bool = true }
+import ../tests/journal { Entries, Journal, add_noted, elapsed, heard, sleep_until, work }
 
-port Notes {
-  note(work: Work)
-  note_dismissal()
-  is_dismissed() -> Bool
-  elapsed() -> Duration
-}
-
-shared type Journal {
-  start: MonotonicTime = MonotonicTime.distant_past(),
-  work: List<Work> = [],
-  was_dismissed: Bool = false,
-}
-
-Journal is Notes {
-  fn note(edit self, work: Work) { @work.push(work) }
-  fn note_dismissal(edit self) { @was_dismissed = true }
-  fn is_dismissed(self) -> Bool { @was_dismissed }
-  fn elapsed(self) -> Duration { clock.since(@start) }
-}
-
-with timers, Notes = Journal {}, Inbox = queue.Queue<Message>.new(8)
+with timers, Journal = Entries.new(), Inbox = queue.Queue<Message>.new(8), Dismissed = Flag {}
 
 // Calls `body` with a new set. The order of tasks varies, but no task wakes late, so times are
 // exact.
-fn with_set(body: scope fn(edit TimerSet) fails error.Error) {
+fn in_any_order(body: scope fn(edit TimerSet) fails error.Error) {
   sim.set_max_delay(0s)
-  Notes.start = Clock.monotonic()
   simulate(only: [], () => timers.scope(set => body(edit set)))
 }
 
-fn work(name: Text, length: Duration) {
-  expect not tasks.is_canceled() and not Notes.is_dismissed()
-  from = Notes.elapsed()
-  is_whole = tasks.sleep(length) is :woke
-  Notes.note(Work { name, from, to: Notes.elapsed(), is_whole })
+// A handler's work, which must never start once the loop has been told to end.
+fn poll(name: Text, signal: Signal, length: Duration) {
+  expect not tasks.is_canceled() and not Dismissed.is_raised()
+  work(name, signal, length)
 }
 
 fn add_poll(
@@ -49,10 +26,8 @@ fn add_poll(
   interval: Interval,
   length: Duration = 30ms,
 ) -> TimerId {
-  set.add(interval, (_, _) => work(name, length))
+  set.add(interval, (signal, _) => poll(name, signal, length))
 }
-
-fn sleep_until(time: Duration) { expect tasks.sleep(time - Notes.elapsed()) is :woke }
 
 fn send_at(time: Duration, message: Message) {
   sleep_until(time)
@@ -62,6 +37,15 @@ fn send_at(time: Duration, message: Message) {
 // The ways for another task to end the loop through its inbox.
 type Dismissal = stop | close
 
+// Whether one has.
+shared port Dismissed = Flag
+
+port type Flag { is_up: Bool = false }
+
+pub fn Flag.raise(edit self) { @is_up = true }
+
+pub fn Flag.is_raised(self) -> Bool { @is_up }
+
 fn dismiss_at(time: Duration, dismissal: Dismissal) {
   sleep_until(time)
   match dismissal {
@@ -69,20 +53,20 @@ fn dismiss_at(time: Duration, dismissal: Dismissal) {
     :close => queue.close(inbox)
   }
 
-  Notes.note_dismissal()
+  Dismissed.raise()
 }
 
 type Interruption = deadline | cancel
 
 fn serve_until(edit set: TimerSet, time: Duration, interruption: Interruption) {
   match interruption {
-    :deadline => _ = tasks.within(time - Notes.elapsed(), () => serve(edit set))
+    :deadline => _ = tasks.within(time - elapsed(), () => serve(edit set))
     :cancel => tasks.cancel_when(() => serve(edit set), () => sleep_until(time))
   }
 }
 
 test "other tasks rearm and disarm timers while the owner waits or runs a handler" {
-  with_set(set => {
+  in_any_order(set => {
     sensor = add_poll(edit set, "sensor", 1s)
     gauge = add_poll(edit set, "gauge", 1s)
     _ = tasks.all(
@@ -99,61 +83,54 @@ test "other tasks rearm and disarm timers while the owner waits or runs a handle
     )
   })
 
-  expect Notes.work == [
-    Work { name: "sensor", from: 1s, to: 1030ms },
-    Work { name: "gauge", from: 4s, to: 4030ms },
-    Work { name: "gauge", from: 5s, to: 5030ms },
-  ]
+  expect heard() == ["sensor at 1s for 30ms", "gauge at 4s for 30ms", "gauge at 5s for 30ms"]
 }
 
 test "the loop polls until a deadline or a cancel, and leaves its timer armed" {
   interruption = each(Interruption.all)
-  with_set(set => {
+  in_any_order(set => {
     sensor = add_poll(edit set, "sensor", 400ms)
     serve_until(edit set, 1s, interruption)
-    expect Notes.elapsed() == 1s and set.is_armed(sensor)
+    expect elapsed() == 1s and set.is_armed(sensor)
   })
 
-  expect Notes.work == [
-    Work { name: "sensor", from: 400ms, to: 430ms },
-    Work { name: "sensor", from: 800ms, to: 830ms },
-  ]
+  expect heard() == ["sensor at 400ms for 30ms", "sensor at 800ms for 30ms"]
 }
 
 test "a loop with no timer returns at a deadline or a cancel" {
   interruption = each(Interruption.all)
-  with_set(set => {
+  in_any_order(set => {
     serve_until(edit set, 1s, interruption)
-    expect Notes.elapsed() == 1s
+    expect elapsed() == 1s
   })
 }
 
 test "after a deadline or a cancel, a pending signal's handler doesn't start" {
   interruption = each(Interruption.all)
-  with_set(set => {
+  in_any_order(set => {
     _ = add_poll(edit set, "a", 100ms, 50ms)
     b = add_poll(edit set, "b", 100ms)
     serve_until(edit set, 120ms, interruption)
-    expect Notes.elapsed() == 120ms and set.is_pending(b)
+    expect elapsed() == 120ms and set.is_pending(b)
   })
 
-  expect Notes.work == [Work { name: "a", from: 100ms, to: 120ms, is_whole: false }]
+  expect heard() == ["a at 100ms for 20ms, cut short"]
 }
 
 test "a message during a handler lets it finish, and the deadline still ends the loop" {
-  with_set(set => {
+  in_any_order(set => {
     sensor = add_poll(edit set, "sensor", 100ms)
     _ = tasks.all(() => serve_until(edit set, 1s, :deadline), () => send_at(110ms, :disarm(sensor)))
 
-    expect Notes.elapsed() == 1s
+    expect elapsed() == 1s
   })
 
-  expect Notes.work == [Work { name: "sensor", from: 100ms, to: 130ms }]
+  expect heard() == ["sensor at 100ms for 30ms"]
 }
 
 test "a message that's waiting at a deadline or a cancel stays in the inbox" {
   interruption = each(Interruption.all)
-  with_set(set => {
+  in_any_order(set => {
     sensor = add_poll(edit set, "sensor", 100ms)
     _ = tasks.all(
       () => serve_until(edit set, 120ms, interruption),
@@ -165,9 +142,9 @@ test "a message that's waiting at a deadline or a cancel stays in the inbox" {
 }
 
 test "messages about a timer that has removed itself are passed over" {
-  with_set(set => {
+  in_any_order(set => {
     a = set.add(100ms, count: 1, (signal, own_set) => {
-      work("a", 100ms)
+      poll("a", signal, 100ms)
       own_set.remove(signal.timer)
     })
 
@@ -183,31 +160,27 @@ test "messages about a timer that has removed itself are passed over" {
       },
     )
 
-    expect Notes.elapsed() == 1s and not set.has(a)
+    expect elapsed() == 1s and not set.has(a)
   })
 
-  expect Notes.work == [
-    Work { name: "a", from: 100ms, to: 200ms },
-    Work { name: "b", from: 450ms, to: 480ms },
-    Work { name: "b", from: 700ms, to: 730ms },
-    Work { name: "b", from: 950ms, to: 980ms },
-  ]
+  expect heard()
+    == ["a at 100ms for 100ms", "b at 450ms for 30ms", "b at 700ms for 30ms", "b at 950ms for 30ms"]
 }
 
 // Each is its set's first timer, so only the set tells them apart.
 test "messages about another set's timer are passed over" {
   stranger = timers.scope(set => set.add(1s, (_, _) => {}))
   message = each(Message.rearm(stranger, 1ms), Message.disarm(stranger))
-  with_set(set => {
+  in_any_order(set => {
     _ = add_poll(edit set, "sensor", 100ms)
     _ = tasks.all(() => serve_until(edit set, 150ms, :cancel), () => send_at(0s, message))
   })
 
-  expect Notes.work == [Work { name: "sensor", from: 100ms, to: 130ms }]
+  expect heard() == ["sensor at 100ms for 30ms"]
 }
 
 test "once its inbox is closed, the loop carries out what's left and returns" {
-  with_set(set => {
+  in_any_order(set => {
     a = add_poll(edit set, "a", 400ms)
     b = add_poll(edit set, "b", 400ms)
     _ = tasks.all(
@@ -218,14 +191,14 @@ test "once its inbox is closed, the loop carries out what's left and returns" {
       },
     )
 
-    expect Notes.elapsed() == 1s
+    expect elapsed() == 1s
     expect not set.is_armed(b) and set.status(a)?.time_to_expiry == 200ms
   })
 }
 
 test "an inbox that's closed during a handler lets it finish, and leaves another's signal pending" {
   has_message = each(false, true)
-  with_set(set => {
+  in_any_order(set => {
     a = add_poll(edit set, "a", 100ms)
     b = add_poll(edit set, "b", 100ms)
     _ = tasks.all(
@@ -236,14 +209,14 @@ test "an inbox that's closed during a handler lets it finish, and leaves another
       },
     )
 
-    expect Notes.elapsed() == 130ms and set.is_armed(a) != has_message and set.is_pending(b)
+    expect elapsed() == 130ms and set.is_armed(a) != has_message and set.is_pending(b)
   })
 
-  expect Notes.work == [Work { name: "a", from: 100ms, to: 130ms }]
+  expect heard() == ["a at 100ms for 30ms"]
 }
 
 test "a message behind a stop stays in the inbox" {
-  with_set(set => {
+  in_any_order(set => {
     sensor = add_poll(edit set, "sensor", 100ms)
     expect queue.put(inbox, :stop) and queue.put(inbox, :disarm(sensor))
     serve(edit set)
@@ -252,7 +225,7 @@ test "a message behind a stop stays in the inbox" {
 }
 
 test "senders that fill the inbox are all heard, each in its own order" {
-  with_set(set => {
+  in_any_order(set => {
     _ = add_poll(edit set, "sensor", 100ms)
     var ids = List<TimerId>()
     for _ in 0..3 { ids.push(add_poll(edit set, "gauge", 1h)) }
@@ -272,39 +245,35 @@ test "senders that fill the inbox are all heard, each in its own order" {
     for timer in ids { expect set.status(timer)?.interval == 10m }
   })
 
-  expect Notes.work == [Work { name: "sensor", from: 100ms, to: 130ms }]
+  expect heard() == ["sensor at 100ms for 30ms"]
 }
 
 test "an idle loop keeps up with a timer of 1ms" {
-  with_set(set => {
-    set.add(1ms, (signal, _) => {
-      expect signal.overrun == 0
-      Notes.note(Work { name: "tick", from: Notes.elapsed(), to: Notes.elapsed() })
-    })
-
+  in_any_order(set => {
+    add_noted(edit set, "tick", 1ms)
     serve_until(edit set, 101ms, :deadline)
   })
 
-  expect Notes.work.map(done => done.from) == List.filled_by(100, index => (index + 1) * 1ms)
+  expect heard() == List.filled_by(100, index => "tick at {(index + 1) * 1ms}")
 }
 
 test "a handler's failure passes out of the loop, which can then be called again" {
-  with_set(set => {
+  in_any_order(set => {
     set.add(100ms, count: 1, (_, _) => fail error.unavailable())
     _ = add_poll(edit set, "sensor", 100ms)
     expect serve(edit set) fails error.Error { status: 503, .. }
-    expect Notes.elapsed() == 100ms and Notes.work.is_empty()
+    expect elapsed() == 100ms and heard() == []
     serve_until(edit set, 150ms, :deadline)
   })
 
-  expect Notes.work == [Work { name: "sensor", from: 100ms, to: 130ms }]
+  expect heard() == ["sensor at 100ms for 30ms"]
 }
 
 type Idle = no_timer | timer_far_off | disarmed | run_out | message_passed_over | closed
 
 test "with nothing to do, the loop doesn't wake" {
   idle = each(Idle.all)
-  with_set(set => {
+  in_any_order(set => {
     timer = set.add(if idle is :run_out { 1ms } else { 1h }, count: 1, (_, _) => {})
     if idle is :no_timer | :message_passed_over { set.remove(timer) }
     _ = tasks.all(
@@ -334,7 +303,7 @@ test "the example speeds its sensor up, and then stops" {
 
 type Millis = Int where 0 <= it <= 12
 type Period = Millis where it > 0
-data Poll { interval: Period, length: Millis, removes_itself: Bool }
+data DrawnPoll { interval: Period, length: Millis, removes_itself: Bool }
 
 // One of the three polls, or else a timer of another set.
 type Slot = Int where 0 <= it <= 3
@@ -344,16 +313,16 @@ type Order = rearm(Slot, Period) | disarm(Slot)
 type Orders = List<(Millis, Order)> where it.size <= 7
 
 // The loop is ended a `last_pause` after the last order.
-data Run { polls: [Poll; 3], orders: Orders, last_pause: Millis }
+data Run { polls: [DrawnPoll; 3], orders: Orders, last_pause: Millis }
 
 fn Run.end(self) -> Duration { (@orders.sum(((pause, _)) => pause) + @last_pause) * 1ms }
 
 fn Run.add_timers(self, edit set: TimerSet) -> List<TimerId> {
   var ids = List<TimerId>()
-  for slot, poll in @polls {
-    ids.push(set.add(poll.interval * 1ms, (signal, own_set) => {
-      work("{slot}", poll.length * 1ms)
-      if poll.removes_itself { own_set.remove(signal.timer) }
+  for slot, drawn in @polls {
+    ids.push(set.add(drawn.interval * 1ms, (signal, own_set) => {
+      poll("{slot}", signal, drawn.length * 1ms)
+      if drawn.removes_itself { own_set.remove(signal.timer) }
     }))
   }
 
@@ -363,7 +332,7 @@ fn Run.add_timers(self, edit set: TimerSet) -> List<TimerId> {
 
 fn Run.send_orders(self, ids: [TimerId]) {
   for (pause, order) in @orders {
-    send_at(Notes.elapsed() + pause * 1ms, match order {
+    send_at(elapsed() + pause * 1ms, match order {
       :rearm(slot, interval) => :rearm(ids[slot], interval * 1ms)
       :disarm(slot) => :disarm(ids[slot])
     })
@@ -387,21 +356,23 @@ test "whatever it's doing, the loop returns at a deadline or a cancel, and start
   run: Run,
   interruption: Interruption,
 ) {
-  with_set(set => {
+  in_any_order(set => {
     ids = run.add_timers(edit set)
     _ = tasks.all(() => serve_until(edit set, run.end(), interruption), () => run.send_orders(ids))
-    expect Notes.elapsed() == run.end()
+    expect elapsed() == run.end()
   })
 
-  // Only the ending cuts work short. `work` checks that none starts after it.
-  for done in Notes.work { expect done.is_whole or done.to == run.end() }
+  // Only the ending cuts work short. `poll` checks that none starts after it.
+  for entry in Journal.entries() {
+    expect entry.is_whole or entry.at + entry.length == run.end()
+  }
 }
 
 test "at a stop or a closed inbox, the loop finishes its handler and its messages, and returns" (
   run: Run,
   dismissal: Dismissal,
 ) {
-  with_set(set => {
+  in_any_order(set => {
     ids = run.add_timers(edit set)
     _ = tasks.all(
       () => serve(edit set),
@@ -411,11 +382,12 @@ test "at a stop or a closed inbox, the loop finishes its handler and its message
       },
     )
 
-    expect Notes.elapsed() == max(run.end(), Notes.work.last()?.to else 0s)
+    work_end = Journal.entries().last().map(entry => entry.at + entry.length) else 0s
+    expect elapsed() == max(run.end(), work_end)
 
     // Each message about a timer that the set has was carried out, in order.
-    for slot, poll in run.polls {
-      if poll.removes_itself and Notes.work.any(done => done.name == "{slot}") {
+    for slot, drawn in run.polls {
+      if drawn.removes_itself and Journal.entries().any(entry => entry.name == "{slot}") {
         expect not set.has(ids[slot])
       } else {
         expect set.has(ids[slot]) and set.status(ids[slot])?.interval == run.final_interval(slot)
@@ -423,5 +395,5 @@ test "at a stop or a closed inbox, the loop finishes its handler and its message
     }
   })
 
-  expect Notes.work.all(done => done.is_whole)
+  expect Journal.entries().all(entry => entry.is_whole)
 }
