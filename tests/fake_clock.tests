@@ -1,3 +1,4 @@
+// The fake clock that timers.fakes ships.
 import timers { FakeClock }
 
 with timers

@@ -1,3 +1,4 @@
+// Calls that panic, and the ids of other sets.
 import sim
 import tasks
 import timers { TimerId, TimerSet }
