@@ -1,7 +1,10 @@
 // Timers with a count.
+import error
 import timers { Count }
 
-import ./journal { Entries, Journal, add_noted, heard, heard_signals, jump_to, note, signal_of }
+import ./journal {
+  Entries, Journal, add_noted, elapsed, heard, heard_signals, jump_to, note, signal_of,
+}
 
 with timers, Journal = Entries.new()
 
@@ -15,6 +18,21 @@ test "a late one-shot has no overrun, and the loop ends once it's delivered" {
     jump_to(5s)
     set.run()
     expect heard_signals() == [(5s, signal_of(timer, 0, 750ms, 750ms, is_last: true))]
+  })
+}
+
+test "a one-shot whose handler fails is spent, and stays in the set" {
+  timers.scope(set => {
+    timer = set.add(100ms, count: 1, (signal, _) => {
+      note("once", signal)
+      fail error.unavailable()
+    })
+
+    expect set.run() fails error.Error { status: 503, .. }
+    expect elapsed() == 100ms
+    expect set.has(timer) and not set.is_armed(timer) and not set.is_pending(timer)
+    set.run()
+    expect elapsed() == 100ms and heard() == ["once at 100ms"]
   })
 }
 

@@ -5,7 +5,7 @@ import sim
 import system { FakeDisk }
 import timers { FakeClock, Interval, TimerSet }
 
-import ./journal { Entries, Journal, add_noted, heard, note, signal_of }
+import ./journal { Entries, Journal, add_noted, heard, heard_signals, note, signal_of }
 
 with timers, Journal = Entries.new()
 
@@ -99,6 +99,15 @@ test "a clock that swings back and forth doesn't repeat an expiry" {
   })
 }
 
+test "a time that the clock showed only between two readings doesn't count" {
+  timers.scope(set => {
+    add_noted(edit set, "sensor", 100ms)
+    FakeClock.jump(1s)
+    FakeClock.jump(-950ms)
+    expect set.deliver() is none and set.time_to_signal() == 50ms
+  })
+}
+
 test "a pending signal outlasts a jump back" {
   timers.scope(set => {
     sensor = add_noted(edit set, "sensor", 100ms)
@@ -134,6 +143,26 @@ test "expiries during a handler go to the next signal" {
     FakeClock.jump(100ms)
     expect set.deliver()?.overrun == 0
     expect set.deliver()?.overrun == 2
+  })
+}
+
+test "a handler that delivers can run again inside itself" {
+  timers.scope(set => {
+    timer = set.add(100ms, (signal, own_set) => {
+      note("start", signal)
+      if heard().size == 1 {
+        FakeClock.jump(250ms)
+        expect own_set.deliver() == signal_of(signal.timer, 1, 200ms, 300ms)
+      }
+
+      note("end", signal)
+    })
+
+    FakeClock.jump(100ms)
+    (outer, inner) = (signal_of(timer, 0, 100ms, 100ms), signal_of(timer, 1, 200ms, 300ms))
+    expect set.deliver() == outer
+    expect heard_signals() == [(100ms, outer), (350ms, inner), (350ms, inner), (350ms, outer)]
+    expect not set.is_pending(timer) and set.time_to_signal() == 50ms
   })
 }
 

@@ -3,7 +3,7 @@ import error
 import tasks
 import timers { FakeClock }
 
-import ./journal { Entries, Journal, elapsed, heard, note }
+import ./journal { Entries, Journal, elapsed, heard, note, signal_of, sleep_until }
 
 with timers, Journal = Entries.new()
 
@@ -121,6 +121,32 @@ test "wait sleeps again until the clock has made up the time that it lost" {
     FakeClock.jump(-lost)
     expect set.wait() == :pending and set.is_pending(timer)
     expect 1s <= elapsed() < 2s
+  })
+}
+
+test "a timer that's added while the clock is behind starts from the set's time" {
+  timers.scope(set => {
+    FakeClock.jump(-1m)
+    timer = set.add(100ms, (_, _) => {})
+    expect set.status(timer)?.time_to_expiry == 100ms
+    expect tasks.within(60s, () => set.wait()) is :cut_short(:interrupted)
+    expect set.wait() == :pending and elapsed() == 100ms
+    expect set.deliver() == signal_of(timer, 0, 100ms, 100ms)
+  })
+}
+
+test "a jump forward doesn't cut a wait's sleep short" {
+  timers.scope(set => {
+    timer = set.add(1h, (_, _) => {})
+    _ = tasks.all(
+      () => { expect set.wait() == :pending and elapsed() == 3h },
+      () => {
+        sleep_until(1s)
+        FakeClock.jump(2h)
+      },
+    )
+
+    expect set.deliver() == signal_of(timer, 2, 1h, 3h)
   })
 }
 

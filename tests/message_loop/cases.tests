@@ -2,7 +2,7 @@
 import error
 import queue
 import tasks
-import timers { TimerId }
+import timers { Status, TimerId }
 
 import /demo/messages { Inbox, Message, inbox, serve }
 import ../journal { Entries, Journal, add_noted, elapsed, heard, sleep_until }
@@ -86,6 +86,46 @@ test "a message that's waiting at a deadline or a cancel stays in the inbox" {
 
     expect set.is_armed(sensor) and queue.drain(inbox) == [:disarm(sensor)]
   })
+}
+
+test "a loop that's called again carries out the message that it left, and keeps the missed ticks" {
+  in_any_order(set => {
+    sensor = add_poll(edit set, "sensor", 100ms)
+    _ = tasks.all(
+      () => serve_until(edit set, 120ms, :deadline),
+      () => send_at(110ms, :rearm(sensor, 300ms)),
+    )
+
+    expect elapsed() == 120ms
+    sleep_until(350ms)
+    serve_until(edit set, 1s, :deadline)
+    expect elapsed() == 1s
+  })
+
+  expect heard() == [
+    "sensor at 100ms for 20ms, cut short",
+    "sensor at 350ms for 30ms, overrun 1",
+    "sensor at 650ms for 30ms",
+    "sensor at 950ms for 30ms",
+  ]
+}
+
+test "a message to rearm a timer drops its count" {
+  in_any_order(set => {
+    sensor = add_noted(edit set, "sensor", 100ms, count: 2)
+    _ = tasks.all(
+      () => serve(edit set),
+      () => send_at(150ms, :rearm(sensor, 200ms)),
+      () => send_at(1s, :stop),
+    )
+
+    expect elapsed() == 1s and set.is_armed(sensor)
+    expect set.status(sensor)
+      == Status { interval: 200ms, time_to_expiry: 150ms, expiries_to_come: none }
+  })
+
+  expect heard() == [100ms, 350ms, 550ms, 750ms, 950ms].map(time => "sensor at {time}")
+  expect Journal.entries().all(entry => not entry.signal.is_last)
 }
 
 test "messages about a timer that has removed itself are passed over" {
