@@ -2,24 +2,14 @@
 // machine is.
 import timers
 
+import ./helpers/tally { Tally, Ticks }
+
 const timer_count = 200_000
 const count = 1_000
 const interval = 1ms
 
-shared port Ticks = Tally
-
-port type Tally { by_timer: List<Int> = List.filled(timer_count, 0) }
-
-// Returns the timer's total so far.
-pub fn Tally.add(edit self, index: Int, ticks: Int) -> Int {
-  @by_timer[index] += ticks
-  @by_timer[index]
-}
-
-pub fn Tally.is_complete(self) -> Bool { @by_timer.all(ticks => ticks == count) }
-
 fn main() {
-  with Ticks = Tally {} {
+  with Ticks = Tally.new(timer_count) {
     timers.scope(set => {
       for index in 0..timer_count {
         set.add(interval, first_delay: index % 3 * 300us, count: count, (signal, _) => {
@@ -33,7 +23,7 @@ fn main() {
       }
 
       set.run()
-      if not Ticks.is_complete() { panic("the loop ended before a timer did") }
+      if Ticks.totals().any(ticks => ticks != count) { panic("the loop ended before a timer did") }
     })
   }
 }
