@@ -13,6 +13,25 @@ example() {
     "$package/README.md"
 }
 
+# `expect_lines FILE TITLE LINE...` writes a test that a program prints just those lines. It runs in
+# simulated time, so they're exact.
+expect_lines() {
+  file=$1 title=$2
+  shift 2
+  cat > "$file" <<EOF
+import system { FakeLog, FakeStdout }
+
+test "$title" {
+  var stdout = FakeStdout.new()
+  code = with Console = edit stdout, Log = FakeLog.new() { main() }
+  expect code == 0
+  expect stdout.out.utf8_lossy().lines() == [
+$(printf '    "%s",\n' "$@")
+  ]
+}
+EOF
+}
+
 complain() {
   echo "$1" >&2
   exit 1
@@ -35,55 +54,24 @@ example 2 > src/samples/main.stet
 example 3 > src/messages/main.stet
 example 4 > src/loop.tests
 
-# In simulated time, the programs' output is exact.
-cat > src/main.tests <<'EOF'
-import system { FakeLog, FakeStdout }
+expect_lines src/main.tests "the sensor is polled three times" \
+  "polling, after missing 0" \
+  "polling, after missing 1" \
+  "polling, after missing 2"
 
-test "the sensor is polled three times" {
-  var stdout = FakeStdout.new()
-  code = with Console = edit stdout, Log = FakeLog.new() { main() }
-  expect code == 0
-  expect stdout.out.utf8_lossy().lines() == [
-    "polling, after missing 0",
-    "polling, after missing 1",
-    "polling, after missing 2",
-  ]
-}
-EOF
+expect_lines src/samples/main.tests "five samples are taken" \
+  "the sample for 0s" \
+  "the sample for 1s" \
+  "the sample for 2s" \
+  "the sample for 3s" \
+  "the sample for 4s" \
+  "done"
 
-cat > src/samples/main.tests <<'EOF'
-import system { FakeLog, FakeStdout }
-
-test "five samples are taken" {
-  var stdout = FakeStdout.new()
-  code = with Console = edit stdout, Log = FakeLog.new() { main() }
-  expect code == 0
-  expect stdout.out.utf8_lossy().lines() == [
-    "the sample for 0s",
-    "the sample for 1s",
-    "the sample for 2s",
-    "the sample for 3s",
-    "the sample for 4s",
-    "done",
-  ]
-}
-EOF
-
-cat > src/messages/main.tests <<'EOF'
-import system { FakeLog, FakeStdout }
-
-test "the sensor is sped up, and then the loop stops" {
-  var stdout = FakeStdout.new()
-  code = with Console = edit stdout, Log = FakeLog.new() { main() }
-  expect code == 0
-  expect stdout.out.utf8_lossy().lines() == [
-    "the poll for 400ms",
-    "the poll for 800ms",
-    "the poll for 1200ms",
-    "the poll for 1400ms",
-  ]
-}
-EOF
+expect_lines src/messages/main.tests "the sensor is sped up, and then the loop stops" \
+  "the poll for 400ms" \
+  "the poll for 800ms" \
+  "the poll for 1200ms" \
+  "the poll for 1400ms"
 
 stet test > "$work/tested" 2>&1 || complain "$(cat "$work/tested")"
 grep -q ' 4 tests passed' "$work/tested" || complain "A test didn't run: $(cat "$work/tested")"
