@@ -35,8 +35,10 @@ fn main() {
     timers.scope(set => {
       sensor = set.add(100ms, (signal, _) => poll(signal))
       gauge = set.add(250ms, (_, _) => redraw())
-      set.add(1550ms, (signal, own_set) => {
-        for timer in [sensor, gauge, signal.timer] { own_set.disarm(timer) }
+
+      // This expires once, and leaves no timer armed, which ends the run.
+      set.add(1550ms, count: 1, (_, own_set) => {
+        for timer in [sensor, gauge] { own_set.disarm(timer) }
       })
 
       set.run()
