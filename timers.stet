@@ -264,7 +264,7 @@ internal fn TimerSet.take_signal(edit self) -> Signal? uses Clock {
   @read_clock()
   taken = try @schedule.take_signal()
   Signal {
-    timer: TimerId { set_key: @key, number: taken.id },
+    timer: TimerId { set_key: @key, number: taken.number },
     overrun: taken.report.overrun,
     earliest_due: @started_at + taken.report.earliest_due * 1us,
     latest_due: @started_at + taken.report.latest_due * 1us,

@@ -1,8 +1,8 @@
-import ./model { Arming, Id, Model, ModelSignal, Shift }
+import ./model { Arming, SmallNumber, Model, ModelSignal, Shift }
 
 fn Schedule.drain(edit self) -> List<(Int, Int)> {
   var signals = List<(Int, Int)>()
-  while @take_signal() is some(signal) { signals.push((signal.id, signal.report.overrun)) }
+  while @take_signal() is some(signal) { signals.push((signal.number, signal.report.overrun)) }
   signals
 }
 
@@ -18,15 +18,15 @@ test "each timer has one signal, in the order of their first expiries" {
 }
 
 test "a timer that's always overdue doesn't starve another" {
-  var schedule = Schedule(), ids = List<Int>()
+  var schedule = Schedule(), numbers = List<Int>()
   schedule.arm(0, Plan(1))
   schedule.arm(1, Plan(25))
   for step in 1..=5 {
     schedule.advance(step * 10us)
-    ids.push((schedule.take_signal() else panic("timer 0 is overdue")).id)
+    numbers.push((schedule.take_signal() else panic("timer 0 is overdue")).number)
   }
 
-  expect ids == [0, 0, 0, 1, 0]
+  expect numbers == [0, 0, 0, 1, 0]
 }
 
 test "disarming withdraws a signal, and rearming doesn't bring it back" {
@@ -59,48 +59,53 @@ test "signals that arming posts come behind the clock's, in the order of the cal
   schedule.arm(4, Plan(10))
   schedule.arm(3, Plan(100, first_delay: 10))
   schedule.advance(10us)
-  for id in [2, 0, 1, 2, 3] { schedule.arm(id, Plan(10, first_delay: 0)) }
+  for number in [2, 0, 1, 2, 3] { schedule.arm(number, Plan(10, first_delay: 0)) }
   expect schedule.drain() == [(3, 1), (4, 0), (2, 1), (0, 0), (1, 0)]
 
-  // They all expire together next time, and then a tie goes by id again.
+  // They all expire together next time, and then a tie goes by number again.
   schedule.advance(20us)
   expect schedule.drain() == [(0, 0), (1, 0), (2, 0), (3, 0), (4, 0)]
 }
 
 test "a triggered signal comes behind all that are pending, unless the timer already has one" {
   var schedule = Schedule()
-  for id in 0..3 { schedule.arm(id, Plan(20)) }
-  for id in 3..5 { schedule.arm(id, Plan(10)) }
+  for number in 0..3 { schedule.arm(number, Plan(20)) }
+  for number in 3..5 { schedule.arm(number, Plan(10)) }
   schedule.advance(10us)
   schedule.arm(5, Plan(10, first_delay: 0))
-  for id in [2, 0, 3, 1, 2] { schedule.trigger(id) }
+  for number in [2, 0, 3, 1, 2] { schedule.trigger(number) }
   expect schedule.drain() == [(3, 1), (4, 0), (5, 0), (2, 1), (0, 0), (1, 0)]
 
-  // They're all still due together, and then a tie goes by id again.
+  // They're all still due together, and then a tie goes by number again.
   schedule.advance(20us)
-  expect schedule.drain() == List.filled_by(6, id => (id, 0))
+  expect schedule.drain() == List.filled_by(6, number => (number, 0))
 }
 
-type Step = arm(Id, Arming) | trigger(Id) | disarm(Id) | move_clock(Shift) | take_signal
+type Step =
+  | arm(SmallNumber, Arming)
+  | trigger(SmallNumber)
+  | disarm(SmallNumber)
+  | move_clock(Shift)
+  | take_signal
 
 test "a schedule agrees with a model that counts every tick" (
   first_armings: [Arming; 3],
   steps: List<Step>,
 ) {
   var schedule = Schedule(), model = Model(), reading = 0
-  for step in List.filled_by(3, id => Step.arm(id, first_armings[id])) + steps {
+  for step in List.filled_by(3, number => Step.arm(number, first_armings[number])) + steps {
     match step {
-      :arm(id, arming) => {
-        schedule.arm(id, Plan(arming.interval, arming.first_delay, arming.count))
-        model.arm(id, arming)
+      :arm(number, arming) => {
+        schedule.arm(number, Plan(arming.interval, arming.first_delay, arming.count))
+        model.arm(number, arming)
       }
-      :trigger(id) => {
-        expect schedule.can_trigger(id) == model.trigger(id)
-        if schedule.can_trigger(id) { schedule.trigger(id) }
+      :trigger(number) => {
+        expect schedule.can_trigger(number) == model.trigger(number)
+        if schedule.can_trigger(number) { schedule.trigger(number) }
       }
-      :disarm(id) => {
-        schedule.disarm(id)
-        model.disarm(id)
+      :disarm(number) => {
+        schedule.disarm(number)
+        model.disarm(number)
       }
       :move_clock(shift) => {
         reading += shift
@@ -110,9 +115,9 @@ test "a schedule agrees with a model that counts every tick" (
       :take_signal => expect schedule.take_signal() == model.take_signal().map(delivery_of)
     }
 
-    for id in 0..3 {
-      expect schedule.is_armed(id) == model.is_armed(id)
-      expect schedule.is_pending(id) == model.is_pending(id)
+    for number in 0..3 {
+      expect schedule.is_armed(number) == model.is_armed(number)
+      expect schedule.is_pending(number) == model.is_pending(number)
     }
 
     expect schedule.time_to_signal() == model.ticks_to_signal().map(ticks => ticks * 1us)
@@ -123,6 +128,6 @@ test "a schedule agrees with a model that counts every tick" (
 }
 
 fn delivery_of(signal: ModelSignal) -> Delivery {
-  ModelSignal { id, overrun, earliest_due, latest_due, is_last } = signal
-  Delivery { id, report: Report { overrun, earliest_due, latest_due }, is_last }
+  ModelSignal { number, overrun, earliest_due, latest_due, is_last } = signal
+  Delivery { number, report: Report { overrun, earliest_due, latest_due }, is_last }
 }

@@ -7,18 +7,21 @@
 import error
 import timers { FakeClock, Signal, Status, TimerId, TimerSet }
 
-import ../src/model { Arming, Id, Model, ModelSignal, ModelTimer, Shift, ShortPeriod }
+import ../src/model { Arming, Model, ModelSignal, ModelTimer, Shift, ShortPeriod, SmallNumber }
 import ./journal { Entries, Journal, elapsed, signal_of }
+
+// Picks a timer by counting back from the newest.
+type Age = SmallNumber
 
 type Step =
   | add(Arming)
-  | rearm(Id, Arming)
-  | trigger(Id)
-  | disarm(Id)
-  | remove(Id)
+  | rearm(Age, Arming)
+  | trigger(Age)
+  | disarm(Age)
+  | remove(Age)
   | move_clock(Shift)
-  | ask_pending(Id)
-  | ask_status(Id)
+  | ask_pending(SmallNumber)
+  | ask_status(SmallNumber)
   | ask_time
   | wait
   | deliver
@@ -111,22 +114,22 @@ fn take_step(edit set: TimerSet, step: Step) {
       advance_model()
       Script.model.arm(number, arming)
     }
-    :rearm(id, arming) => if pick_live(id) is some(number) {
+    :rearm(age, arming) => if pick_live(age) is some(number) {
       set.rearm(Script.ids[number], arming.interval * 1ms, first_delay(arming), arming.count)
       advance_model()
       Script.model.arm(number, arming)
     }
-    :trigger(id) => {
+    :trigger(age) => {
       // This may be a timer that has been removed.
-      number = Script.ids.size - 1 - id
+      number = Script.ids.size - 1 - age
       if Script.model.can_trigger(number) { advance_model() }
       expect set.trigger(Script.ids[number]) == Script.model.trigger(number)
     }
-    :disarm(id) => if pick_live(id) is some(number) {
+    :disarm(age) => if pick_live(age) is some(number) {
       set.disarm(Script.ids[number])
       Script.model.disarm(number)
     }
-    :remove(id) => if pick_live(id) is some(number) {
+    :remove(age) => if pick_live(age) is some(number) {
       set.remove(Script.ids[number])
       Script.model.disarm(number)
       Script.live.retain(other => other != number)
@@ -183,8 +186,8 @@ fn handle(edit set: TimerSet, number: Int, signal: Signal) {
 }
 
 fn real_signal(signal: ModelSignal) -> Signal {
-  ModelSignal { id, overrun, earliest_due, latest_due, is_last } = signal
-  signal_of(Script.ids[id], overrun, earliest_due * 1ms, latest_due * 1ms, is_last)
+  ModelSignal { number, overrun, earliest_due, latest_due, is_last } = signal
+  signal_of(Script.ids[number], overrun, earliest_due * 1ms, latest_due * 1ms, is_last)
 }
 
 fn real_status(timer: ModelTimer) -> Status {
@@ -198,8 +201,8 @@ fn real_status(timer: ModelTimer) -> Status {
 fn first_delay(arming: Arming) -> Duration? { arming.first_delay.map(ticks => ticks * 1ms) }
 
 // One of the three newest timers that haven't been removed.
-fn pick_live(id: Id) -> Int? {
-  Script.live.get(Script.live.size - 1 - id) else Script.live.first()
+fn pick_live(age: Age) -> Int? {
+  Script.live.get(Script.live.size - 1 - age) else Script.live.first()
 }
 
 fn reading() -> Int { elapsed().ms() }
