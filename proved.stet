@@ -60,7 +60,7 @@ pub fn is_heard_after_removing(
   false
 }
 
-// Until the clock passes the latest time that it has shown, a timer gives one signal at most, and
+// Until the clock passes the set's time, a timer gives one signal at most, and
 // only if that was already pending. Arming and disarming make no difference, except that each first
 // delay of zero may give one more. So may each trigger.
 pub fn count_signals_without_progress(
@@ -236,13 +236,13 @@ pub fn is_reported_off_beat(
     invariant is_planned or not is_reported
     invariant if not is_planned and set.countdown(timer) is some(countdown) {
       not is_on_beat(time, countdown.armed_at, countdown.plan)
-        and not countdown.carries_due_time(time)
+        and not countdown.stores_due_time(time)
     }
 
     spec before = set.countdown(timer)
     taken = apply(edit set, step, handler)
 
-    // So the signal that this step took, or carried forward, doesn't have that due time.
+    // So the signal that this step took, or stored, doesn't have that due time.
     proof if not is_planned and before is some(countdown) {
       stays_off_beat(countdown, set.now(), time)
     }
@@ -263,7 +263,7 @@ pub fn is_reported_off_beat(
 
 proof fn stays_off_beat(countdown: Countdown, now: Int, time: Int) {
   require not is_on_beat(time, countdown.armed_at, countdown.plan)
-  require not countdown.carries_due_time(time) and countdown.counted_to <= now
+  require not countdown.stores_due_time(time) and countdown.counted_to <= now
 
   claim if countdown.unreported(now) > 0 {
     countdown.signal_at() != time and countdown.latest_expiry(now) != time

@@ -399,7 +399,7 @@ fn TimerSet.read_clock(edit self) { @schedule.advance(Clock.monotonic() - @start
 
 // The claims are written in these terms. Times are in microseconds from when the set was made.
 
-// The latest time that the clock has shown.
+// The set's time, which is the latest that it has read from the clock.
 internal spec fn TimerSet.now(self) -> Int { @schedule.now }
 
 // The time is now a new reading of the monotonic clock, unless that's behind an earlier one.

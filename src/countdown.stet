@@ -29,20 +29,23 @@ pub type Countdown {
   // The time of the last delivery, arming or trigger, whichever is latest.
   pub readonly counted_to: Time,
   // The signal that was pending just after the last arming or trigger, until it's delivered.
-  carried: Carried? = none,
+  stored: StoredSignal? = none,
 }
   claim @armed_at <= @counted_to
-  claim if @carried is some(carried) {
-    carried.report.overrun == min(carried.expiries.value - 1, max_overrun)
-      and carried.report.earliest_due <= carried.report.latest_due <= @counted_to
+  claim if @stored is some(stored) {
+    stored.report.overrun == min(stored.expiries.value - 1, max_overrun)
+      and stored.report.earliest_due <= stored.report.latest_due <= @counted_to
   }
 
   // It always has a signal to give, now or later.
-  claim @carried is not none or not @has_run_out(@counted_to)
+  claim @stored is not none or not @has_run_out(@counted_to)
 
+// A pending signal is stored when a call posts it, adds to it or changes its timer's plan, since
+// the plan alone no longer says what it holds.
+//
 // Each trigger or first delay of zero adds an expiry, so their exact number has no limit. Only
 // claims need it.
-type Carried { report: Report, turn: Int, expiries: ProofOnly<Total> }
+type StoredSignal { report: Report, turn: Int, expiries: ProofOnly<Total> }
 
 spec data Total { value: Int }
 
@@ -57,7 +60,7 @@ pub fn Countdown.new(now: Time, plan: Plan, turn: Int) -> Countdown {
   claim if plan.first_delay == 0 { result.latest_expiry(now) == now }
 
   if plan.first_delay > 0 { return Countdown { armed_at: now, plan, counted_to: now } }
-  Countdown { armed_at: now, plan, counted_to: now, carried: posted_at(now, turn) }
+  Countdown { armed_at: now, plan, counted_to: now, stored: posted_at(now, turn) }
 }
 
 // The time of the first expiry that hasn't been reported. The signal is pending from then on.
@@ -66,12 +69,12 @@ pub fn Countdown.signal_at(self) -> Int {
     if now >= @counted_to { (result <= now) == (@unreported(now) > 0) }
   }
 
-  if @carried is some(carried) { return carried.report.earliest_due }
+  if @stored is some(stored) { return stored.report.earliest_due }
   @due_after(@count_due(@counted_to))
 }
 
 // Orders the signals of one instant. It's 0 for those that the clock posts.
-pub fn Countdown.turn(self) -> Int { @carried?.turn else 0 }
+pub fn Countdown.turn(self) -> Int { @stored?.turn else 0 }
 
 // Returns what's left once the pending signal is taken, or none if no expiry is to come.
 pub fn Countdown.delivered(self, now: Time) -> Countdown? {
@@ -87,7 +90,7 @@ pub fn Countdown.delivered(self, now: Time) -> Countdown? {
   }
 
   if @expiries_to_come(now) == 0 { return none }
-  Countdown { ..self, counted_to: now, carried: none }
+  Countdown { ..self, counted_to: now, stored: none }
 }
 
 // Returns a countdown that starts now, and takes over any pending signal.
@@ -105,8 +108,13 @@ pub fn Countdown.rearmed(self, now: Time, plan: Plan, turn: Int) -> Countdown {
   }
 
   if @signal_at() > now { return Countdown(now, plan, turn) }
-  carried = if plan.first_delay == 0 { @carry(now).with_expiry(now) } else { @carry(now) }
-  Countdown { armed_at: now, plan, counted_to: now, carried }
+  stored = if plan.first_delay == 0 {
+    @signal_to_store(now).with_expiry(now)
+  } else {
+    @signal_to_store(now)
+  }
+
+  Countdown { armed_at: now, plan, counted_to: now, stored }
 }
 
 // Returns a countdown on the same beat that has had one more expiry, due now. If that posts a
@@ -119,8 +127,13 @@ pub fn Countdown.triggered(self, now: Time, turn: Int) -> Countdown {
   claim (result.signal_at(), result.turn())
     == if @unreported(now) > 0 { (@signal_at(), @turn()) } else { (now, turn) }
 
-  carried = if @signal_at() > now { posted_at(now, turn) } else { @carry(now).with_expiry(now) }
-  Countdown { ..self, counted_to: now, carried }
+  stored = if @signal_at() > now {
+    posted_at(now, turn)
+  } else {
+    @signal_to_store(now).with_expiry(now)
+  }
+
+  Countdown { ..self, counted_to: now, stored }
 }
 
 // What the pending signal would say if it were taken now.
@@ -132,9 +145,9 @@ pub fn Countdown.report(self, now: Time) -> Report {
   claim result.earliest_due <= result.latest_due <= now
 
   (counted, due) = (@count_due(@counted_to), @count_due(now))
-  if @carried is some(carried) {
-    if due == counted { return carried.report }
-    return carried.report.with_more(due - counted, @due_after(due - 1))
+  if @stored is some(stored) {
+    if due == counted { return stored.report }
+    return stored.report.with_more(due - counted, @due_after(due - 1))
   }
 
   Report {
@@ -162,22 +175,22 @@ pub fn Countdown.time_to_expiry(self, now: Time) -> Int? {
 }
 
 // The signal of a single expiry that a call causes.
-fn posted_at(now: Time, turn: Int) -> Carried {
+fn posted_at(now: Time, turn: Int) -> StoredSignal {
   report = Report { overrun: 0, earliest_due: now, latest_due: now }
-  Carried { report, turn, expiries: proof_only(Total { value: 1 }) }
+  StoredSignal { report, turn, expiries: proof_only(Total { value: 1 }) }
 }
 
 // The pending signal, with all of its expiries up to `now`.
-fn Countdown.carry(self, now: Time) -> Carried {
+fn Countdown.signal_to_store(self, now: Time) -> StoredSignal {
   proved require @counted_to <= now and @signal_at() <= now
 
   spec total = Total { value: @unreported(now) }
-  Carried { report: @report(now), turn: @turn(), expiries: proof_only(total) }
+  StoredSignal { report: @report(now), turn: @turn(), expiries: proof_only(total) }
 }
 
-fn Carried.with_expiry(self, now: Time) -> Carried {
+fn StoredSignal.with_expiry(self, now: Time) -> StoredSignal {
   spec total = Total { value: @expiries.value + 1 }
-  Carried { ..self, report: @report.with_more(1, now), expiries: proof_only(total) }
+  StoredSignal { ..self, report: @report.with_more(1, now), expiries: proof_only(total) }
 }
 
 fn Report.with_more(self, expiries: Int, latest_due: Time) -> Report {
@@ -229,8 +242,8 @@ pub spec fn Countdown.next_expires_at(self, now: Int, time: Int) -> Bool {
 
 // When the latest of the unreported expiries was due, if there are any.
 pub spec fn Countdown.latest_expiry(self, now: Int) -> Int {
-  if @carried is some(carried) and @expiries_between(@counted_to, now) == 0 {
-    return carried.report.latest_due
+  if @stored is some(stored) and @expiries_between(@counted_to, now) == 0 {
+    return stored.report.latest_due
   }
 
   @armed_at + @plan.first_delay + (@plan.expiries_within(now - @armed_at) - 1) * @plan.interval
@@ -238,7 +251,7 @@ pub spec fn Countdown.latest_expiry(self, now: Int) -> Int {
 
 // The expiries since the last delivery.
 pub spec fn Countdown.unreported(self, now: Int) -> Int {
-  (if @carried is some(carried) { carried.expiries.value } else { 0 })
+  (if @stored is some(stored) { stored.expiries.value } else { 0 })
     + @expiries_between(@counted_to, now)
 }
 
@@ -246,7 +259,7 @@ pub spec fn Countdown.starts_at(self, now: Int, plan: Plan) -> Bool {
   @armed_at == now and @counted_to == now and @plan == plan
 }
 
-pub spec fn Countdown.carries_due_time(self, time: Int) -> Bool {
-  @carried is some(carried)
-    and (carried.report.earliest_due == time or carried.report.latest_due == time)
+pub spec fn Countdown.stores_due_time(self, time: Int) -> Bool {
+  @stored is some(stored)
+    and (stored.report.earliest_due == time or stored.report.latest_due == time)
 }

@@ -7,7 +7,7 @@ import ./countdown { Countdown, Plan, Report, Time }
 must only panic explicitly
 
 pub type Schedule {
-  // The latest time that the clock has shown.
+  // The latest reading that `advance` has been given.
   pub readonly now: Time = 0,
   countdowns: Map<Int, Countdown> = Map(),
   // Each armed timer's (signal_at, turn, number). The entries up to `now` are the pending queue, so
@@ -69,8 +69,8 @@ pub fn Schedule.arm(edit self, number: Int, plan: Plan) {
 
   @last_turn += 1
   countdown =
-    @remove(number)?.rearmed(@now, plan, @last_turn) else Countdown(@now, plan, @last_turn)
-  @insert(number, countdown)
+    @take_countdown(number)?.rearmed(@now, plan, @last_turn) else Countdown(@now, plan, @last_turn)
+  @put_countdown(number, countdown)
 }
 
 // A trigger's expiry comes on top of all the regular ones, so a timer with a count can't take one
@@ -91,8 +91,8 @@ pub fn Schedule.trigger(edit self, number: Int) {
     and @differs_only_at(old self, number)
 
   @last_turn += 1
-  countdown = @remove(number) else panic("a timer that can be triggered is armed")
-  @insert(number, countdown.triggered(@now, @last_turn))
+  countdown = @take_countdown(number) else panic("a timer that can be triggered is armed")
+  @put_countdown(number, countdown.triggered(@now, @last_turn))
 }
 
 // Stops a timer, and withdraws its signal.
@@ -100,7 +100,7 @@ pub fn Schedule.disarm(edit self, number: Int) {
   claim not @is_armed(number) and not @is_pending(number) and @unreported(number) == 0
   claim @differs_only_at(old self, number)
 
-  _ = @remove(number)
+  _ = @take_countdown(number)
 }
 
 // Takes the signal that was posted first, if any is pending. A tie goes to the lower turn, and
@@ -143,9 +143,9 @@ pub fn Schedule.take_signal(edit self) -> Delivery? {
   (signal_at, _, number) = (try @queue.first()).key
   if signal_at > @now { return none }
 
-  taken = @remove(number) else panic("a timer in the queue is armed")
+  taken = @take_countdown(number) else panic("a timer in the queue is armed")
   rest = taken.delivered(@now)
-  if rest is some(countdown) { @insert(number, countdown) }
+  if rest is some(countdown) { @put_countdown(number, countdown) }
   Delivery { number, report: taken.report(@now), is_last: rest is none }
 }
 
@@ -178,7 +178,7 @@ pub fn Schedule.time_to_signal(self) -> Duration? {
   max(signal_at - @now, 0) * 1us
 }
 
-fn Schedule.insert(edit self, number: Int, countdown: Countdown) {
+fn Schedule.put_countdown(edit self, number: Int, countdown: Countdown) {
   proved require not @is_armed(number)
     and countdown.counted_to <= @now
     and countdown.turn() <= @last_turn
@@ -187,7 +187,7 @@ fn Schedule.insert(edit self, number: Int, countdown: Countdown) {
   _ = @queue.put(queue_key(number, countdown), ())
 }
 
-fn Schedule.remove(edit self, number: Int) -> Countdown? {
+fn Schedule.take_countdown(edit self, number: Int) -> Countdown? {
   countdown = try @countdowns.swap_remove(number)
   _ = @queue.remove(queue_key(number, countdown))
   countdown
