@@ -2,7 +2,7 @@
 //
 // A delivery is a `take_signal`, followed by whatever steps its handler takes. So a list of steps
 // covers handlers that change timers, deliver or fail. The clock may give any reading at any step.
-import ./timers { Count, FirstDelay, Handler, Interval, Signal, TimerId, TimerSet }
+import ./timers { Count, FirstDelay, Handler, Interval, Signal, TimerId, TimerSet, max_overrun }
 import ./src/countdown { Countdown, Plan }
 
 pub type Step =
@@ -151,7 +151,7 @@ pub fn count_ticks(
 
     if step == :trigger(timer) and count is none { ticks -= 1 }
     if apply(edit set, step, handler) is some(signal) and signal.timer == timer {
-      if signal.overrun == 2_147_483_647 { return none }
+      if signal.overrun == max_overrun { return none }
       ticks += signal.overrun + 1
     }
   }
@@ -204,7 +204,7 @@ pub fn tally_counted_timer(
     if apply(edit set, step, handler) is some(signal) and signal.timer == timer {
       tally.ticks += signal.overrun + 1
       tally.has_heard_last = signal.is_last
-      if signal.overrun == 2_147_483_647 { tally.has_reached_cap = true }
+      if signal.overrun == max_overrun { tally.has_reached_cap = true }
     }
   }
 

@@ -17,6 +17,9 @@ import ./src/schedule { Schedule }
 // The largest overrun that a signal reports. Any more expiries than that are dropped.
 pub const max_overrun = countdown.max_overrun
 
+// The other claims go by the constant, so this one checks that it's the cap that README.md states.
+claim max_overrun == 2_147_483_647
+
 pub type Overrun = countdown.Overrun
 
 // The time between expiries. Check one that comes from outside with `Interval.of`.
@@ -461,7 +464,7 @@ internal spec fn TimerSet.due_times(self, timer: TimerId, time: Int) -> (Int, In
 spec fn TimerSet.is_next_signal(self, next: Signal?, time: Int) -> Bool {
   signal = next else return every timer: TimerId { @unreported_at(timer, time) == 0 }
   posted = @place_by(signal.timer, time) else return false
-  signal.overrun == min(@unreported_at(signal.timer, time) - 1, 2_147_483_647)
+  signal.overrun == min(@unreported_at(signal.timer, time) - 1, max_overrun)
     and @due_times(signal.timer, time)
       == (@time_of(signal.earliest_due), @time_of(signal.latest_due))
     and @countdown(signal.timer)?.has_run_out(time) == signal.is_last

@@ -140,7 +140,7 @@ pub fn Countdown.triggered(self, now: Time, turn: Int) -> Countdown {
 pub fn Countdown.report(self, now: Time) -> Report {
   require @counted_to <= now and @signal_at() <= now
 
-  claim result.overrun == min(@unreported(now) - 1, 2_147_483_647)
+  claim result.overrun == min(@unreported(now) - 1, max_overrun)
   claim result.earliest_due == @signal_at() and result.latest_due == @latest_expiry(now)
   claim result.earliest_due <= result.latest_due <= now
 

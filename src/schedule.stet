@@ -2,7 +2,7 @@
 // time.
 import sorted { SortedMap }
 
-import ./countdown { Countdown, Plan, Report, Time }
+import ./countdown { Countdown, Plan, Report, Time, max_overrun }
 
 must only panic explicitly
 
@@ -111,7 +111,7 @@ pub fn Schedule.take_signal(edit self) -> Delivery? {
   }
 
   claim if result is some(signal) {
-    signal.report.overrun == min((old self).unreported(signal.number) - 1, 2_147_483_647)
+    signal.report.overrun == min((old self).unreported(signal.number) - 1, max_overrun)
       and @unreported(signal.number) == 0
       and @differs_only_at(old self, signal.number)
   }
