@@ -289,11 +289,11 @@ pub fn count_signals_ahead(
 
   claim result <= min((old set).unreported(other), 1)
 
-  spec posted = set.place_by(waiting, set.now()) else (0, 0)
+  spec posted = set.place(waiting) else (0, 0)
   spec allowed = min(set.unreported(other), 1)
   var count = 0
   for step in steps {
-    invariant set.place_by(waiting, set.now()) == posted and posted.0 <= set.now()
+    invariant set.place(waiting) == posted and posted.0 <= set.now()
     invariant count == 0 or (count == 1 and allowed == 1 and other != waiting)
     invariant if count == allowed and set.countdown(other) is some(countdown) {
       (countdown.signal_at(), countdown.turn()) > posted

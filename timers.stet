@@ -11,7 +11,7 @@ import error
 import runs
 import tasks
 
-import ./src/countdown { Countdown, Plan }
+import ./src/countdown { Countdown, Plan, keeps_beat }
 import ./src/schedule { Schedule }
 
 // The largest overrun that a signal reports. Any more expiries than that are dropped.
@@ -110,9 +110,11 @@ pub fn TimerSet.add(
   first_delay: FirstDelay? = none,
   count: Count? = none,
 ) -> ignorable TimerId uses Clock {
-  claim @has_read_clock(old self) and @starts_now(result, plan_of(interval, first_delay, count))
-  claim @unreported(result) == expiries_at_once(first_delay) and @queues_last(old self, result)
-  claim if first_delay == 0s { @due_times(result, @now()) == (@now(), @now()) }
+  spec plan = plan_of(interval, first_delay, count)
+
+  claim @has_read_clock(old self) and @schedule.starts_now(result.number, plan)
+  claim @schedule.gains_expiries(old @schedule, result.number, plan.expiries_at_once())
+  claim @unreported(result) == plan.expiries_at_once()
   claim @has(result) and identical(@handler(result), handler)
   claim not (old self).has_issued(result) and @has_issued(result)
   claim @differs_only_at(old self, result)
@@ -138,20 +140,10 @@ pub fn TimerSet.rearm(
 ) uses Clock {
   require @has(timer)
 
-  claim @has_read_clock(old self) and @starts_now(timer, plan_of(interval, first_delay, count))
-  claim @unreported(timer)
-    == (old self).unreported_at(timer, @now()) + expiries_at_once(first_delay)
-  claim match (old self).place_by(timer, @now()) {
-    some(place) => @place_by(timer, @now()) == place
-    none => @queues_last(old self, timer)
-  }
+  spec plan = plan_of(interval, first_delay, count)
 
-  // A signal's due times cover the expiries from before, and any that this causes.
-  claim if @due_times(timer, @now()) is some((earliest, latest)) {
-    before = (old self).due_times(timer, @now()) else (@now(), @now())
-    earliest == before.0 and latest == if first_delay == 0s { @now() } else { before.1 }
-  }
-
+  claim @has_read_clock(old self) and @schedule.starts_now(timer.number, plan)
+  claim @schedule.gains_expiries(old @schedule, timer.number, plan.expiries_at_once())
   claim @differs_only_at(old self, timer) and @keeps_handler(old self, timer)
 
   @read_clock()
@@ -167,26 +159,10 @@ pub fn TimerSet.rearm(
 pub fn TimerSet.trigger(edit self, timer: TimerId) -> ignorable Bool uses Clock {
   claim result == ((old self).countdown(timer) is some(countdown) and countdown.plan.count is none)
   claim if result { @has_read_clock(old self) } else { identical(self, old self) }
-
-  // It's one expiry ahead of where it would have been, now and at every later time.
   claim if result {
-    @keeps_beat(old self, timer) and every time: Int {
-      if time >= @now() {
-        @unreported_at(timer, time) == (old self).unreported_at(timer, time) + 1
-      }
-    }
-  }
-
-  claim if result {
-    match (old self).place_by(timer, @now()) {
-      some(place) => @place_by(timer, @now()) == place
-      none => @queues_last(old self, timer)
-    }
-  }
-
-  claim if result {
-    before = (old self).due_times(timer, @now()) else (@now(), @now())
-    @due_times(timer, @now()) == (before.0, @now()) and @countdown(timer)?.counted_to == @now()
+    keeps_beat(@countdown(timer), (old self).countdown(timer))
+      and @schedule.gains_expiries(old @schedule, timer.number, 1)
+      and @schedule.stays_one_ahead(old @schedule, timer.number)
   }
 
   claim @differs_only_at(old self, timer) and @keeps_handler(old self, timer)
@@ -201,7 +177,8 @@ pub fn TimerSet.trigger(edit self, timer: TimerId) -> ignorable Bool uses Clock 
 pub fn TimerSet.disarm(edit self, timer: TimerId) {
   require @has(timer)
 
-  claim not @is_armed(timer) and every time: Int { @unreported_at(timer, time) == 0 }
+  claim not @is_armed(timer)
+    and every time: Int { @schedule.unreported_at(timer.number, time) == 0 }
   claim @differs_only_at(old self, timer) and @keeps_handler(old self, timer)
   claim @now() == (old self).now()
 
@@ -251,15 +228,9 @@ internal fn TimerSet.take_signal(edit self) -> Signal? uses Clock {
     signal.earliest_due <= signal.latest_due and @time_of(signal.latest_due) <= @now()
   }
 
-  // The timer's later expiries don't move, and if it has none, it's disarmed.
   claim if result is some(signal) {
     @has(signal.timer)
-      and @unreported(signal.timer) == 0
-      and (if signal.is_last {
-        not @is_armed(signal.timer)
-      } else {
-        @keeps_beat(old self, signal.timer) and @countdown(signal.timer)?.turn() == 0
-      })
+      and @schedule.has_given_signal(old @schedule, signal.timer.number, signal.is_last)
       and @keeps_handler(old self, signal.timer)
       and @differs_only_at(old self, signal.timer)
   }
@@ -283,7 +254,7 @@ const longest_sleep = forever - 1s
 pub fn TimerSet.wait(edit self) -> WaitEnd uses Clock, Timer {
   claim @has_read_clock(old self) and @keeps_timers(old self)
   claim if result is :pending {
-    any timer: TimerId { @unreported(timer) > 0 }
+    any number: Int { @schedule.unreported(number) > 0 }
   }
 
   claim (result is :none_armed) == every timer: TimerId { not @is_armed(timer) }
@@ -330,17 +301,7 @@ pub fn TimerSet.run(edit self) fails error.Error uses Clock, Timer {
 pub fn TimerSet.time_to_signal(edit self) -> Duration? uses Clock {
   claim @has_read_clock(old self) and @keeps_timers(old self)
   claim (result is none) == every timer: TimerId { not @is_armed(timer) }
-
-  // A signal is pending after that long, and none is any sooner.
-  claim if result is some(delay) {
-    delay >= 0s and any timer: TimerId { @unreported_at(timer, @now() + delay.micros()) > 0 }
-  }
-
-  claim if result is some(delay) {
-    every time in @now()..@now() + delay.micros() {
-      every timer: TimerId { @unreported_at(timer, time) == 0 }
-    }
-  }
+  claim if result is some(delay) { @schedule.is_time_to_signal(delay) }
 
   @read_clock()
 
@@ -432,75 +393,27 @@ spec fn TimerSet.handler(self, timer: TimerId) -> Handler? {
 }
 
 // A timer's expiries since its last delivery.
-internal spec fn TimerSet.unreported(self, timer: TimerId) -> Int { @unreported_at(timer, @now()) }
-
-// What that will be at a later time, if nothing else changes.
-internal spec fn TimerSet.unreported_at(self, timer: TimerId, time: Int) -> Int {
-  if @countdown(timer) is some(countdown) { countdown.unreported(time) } else { 0 }
+internal spec fn TimerSet.unreported(self, timer: TimerId) -> Int {
+  if timer.set_key == @key { @schedule.unreported(timer.number) } else { 0 }
 }
 
-// When a timer's signal was posted, and its turn in that instant, or none if it isn't pending by
-// `time`.
-internal spec fn TimerSet.place_by(self, timer: TimerId, time: Int) -> (Int, Int)? {
-  if @countdown(timer) is some(countdown) and countdown.unreported(time) > 0 {
-    (countdown.signal_at(), countdown.turn())
-  } else {
-    none
-  }
+// Where a timer's signal is in the queue, or none if it isn't pending.
+internal spec fn TimerSet.place(self, timer: TimerId) -> (Int, Int)? {
+  if timer.set_key == @key { @schedule.place_at(timer.number, @now()) } else { none }
 }
 
-// When the earliest and the latest expiries of a timer's signal were due, or none if it isn't
-// pending by `time`.
-internal spec fn TimerSet.due_times(self, timer: TimerId, time: Int) -> (Int, Int)? {
-  if @countdown(timer) is some(countdown) and countdown.unreported(time) > 0 {
-    (countdown.signal_at(), countdown.latest_expiry(time))
-  } else {
-    none
-  }
-}
-
-// Whether this is what a delivery at `time` has to give: none if no timer has expired, and
-// otherwise the oldest signal, whose overrun is its timer's expiries minus one, up to the cap.
+// Whether this is what a delivery at `time` has to give, which is none only if no timer has
+// expired.
 spec fn TimerSet.is_next_signal(self, next: Signal?, time: Int) -> Bool {
-  signal = next else return every timer: TimerId { @unreported_at(timer, time) == 0 }
-  posted = @place_by(signal.timer, time) else return false
-  signal.overrun == min(@unreported_at(signal.timer, time) - 1, max_overrun)
-    and @due_times(signal.timer, time)
+  signal = next else return @schedule.is_quiet_at(time)
+  signal.timer.set_key == @key
+    and @schedule.is_next_signal(signal.timer.number, signal.overrun, signal.is_last, time)
+    and @schedule.due_times_at(signal.timer.number, time)
       == (@time_of(signal.earliest_due), @time_of(signal.latest_due))
-    and @countdown(signal.timer)?.has_run_out(time) == signal.is_last
-    and every other: TimerId {
-      if @place_by(other, time) is some(later) {
-        (posted, signal.timer.number) <= (later, other.number)
-      }
-    }
-}
-
-// If a timer's signal is pending, it's behind all that were, even those of the same instant.
-// Otherwise the clock will post it, and it takes no turn, so a tie goes by the timers' numbers.
-spec fn TimerSet.queues_last(self, before: TimerSet, timer: TimerId) -> Bool {
-  own = @place_by(timer, @now()) else return @countdown(timer)?.turn() == 0
-  every other: TimerId {
-    if before.place_by(other, @now()) is some(place) { place < own }
-  }
-}
-
-spec fn TimerSet.keeps_beat(self, before: TimerSet, timer: TimerId) -> Bool {
-  before.countdown(timer) is some(earlier)
-    and @countdown(timer) is some(countdown)
-    and countdown.armed_at == earlier.armed_at
-    and countdown.plan == earlier.plan
-}
-
-spec fn TimerSet.starts_now(self, timer: TimerId, plan: Plan) -> Bool {
-  @countdown(timer) is some(countdown) and countdown.starts_at(@now(), plan)
 }
 
 internal spec fn plan_of(interval: Interval, first_delay: FirstDelay?, count: Count?) -> Plan {
   Plan { interval: interval.micros(), first_delay: (first_delay else interval).micros(), count }
-}
-
-spec fn expiries_at_once(first_delay: FirstDelay?) -> Int {
-  if first_delay == 0s { 1 } else { 0 }
 }
 
 spec fn TimerSet.keeps_handler(self, before: TimerSet, timer: TimerId) -> Bool {

@@ -85,8 +85,7 @@ pub fn Countdown.delivered(self, now: Time) -> Countdown? {
     rest.counted_to == now
       and rest.unreported(now) == 0
       and rest.signal_at() > now
-      and rest.armed_at == @armed_at
-      and rest.plan == @plan
+      and keeps_beat(rest, self)
   }
 
   if @expiries_to_come(now) == 0 { return none }
@@ -122,7 +121,7 @@ pub fn Countdown.rearmed(self, now: Time, plan: Plan, turn: Int) -> Countdown {
 pub fn Countdown.triggered(self, now: Time, turn: Int) -> Countdown {
   require @counted_to <= now
 
-  claim result.armed_at == @armed_at and result.plan == @plan and result.counted_to == now
+  claim keeps_beat(result, self) and result.counted_to == now
   claim result.unreported(now) == @unreported(now) + 1 and result.latest_expiry(now) == now
   claim (result.signal_at(), result.turn())
     == if @unreported(now) > 0 { (@signal_at(), @turn()) } else { (now, turn) }
@@ -222,6 +221,7 @@ pub spec fn Plan.expiries_within(self, elapsed: Int) -> Int {
   if @count is some(count) and beats > count { count } else { beats }
 }
 
+// A first delay of zero is an expiry during the call that arms the timer.
 pub spec fn Plan.expiries_at_once(self) -> Int {
   if @first_delay == 0 { 1 } else { 0 }
 }
@@ -257,6 +257,14 @@ pub spec fn Countdown.unreported(self, now: Int) -> Int {
 
 pub spec fn Countdown.starts_at(self, now: Int, plan: Plan) -> Bool {
   @armed_at == now and @counted_to == now and @plan == plan
+}
+
+// The timer was armed and still is, and its regular expiries haven't moved.
+pub spec fn keeps_beat(after: Countdown?, before: Countdown?) -> Bool {
+  before is some(earlier)
+    and after is some(later)
+    and later.armed_at == earlier.armed_at
+    and later.plan == earlier.plan
 }
 
 pub spec fn Countdown.stores_due_time(self, time: Int) -> Bool {

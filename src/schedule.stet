@@ -2,7 +2,7 @@
 // time.
 import sorted { SortedMap }
 
-import ./countdown { Countdown, Plan, Report, Time, max_overrun }
+import ./countdown { Countdown, Plan, Report, Time, keeps_beat, max_overrun }
 
 must only panic explicitly
 
@@ -54,17 +54,7 @@ pub fn Schedule.advance(edit self, reading: Duration) {
 
 // Starts a timer on a plan, from now. A signal that's pending stays so.
 pub fn Schedule.arm(edit self, number: Int, plan: Plan) {
-  claim @countdown(number) is some(countdown) and countdown.starts_at(@now, plan)
-  claim @unreported(number) == (old self).unreported(number) + plan.expiries_at_once()
-  claim if (old self).is_pending(number) { @place(number) == (old self).place(number) }
-
-  // A signal that this posts goes behind all that are pending.
-  claim if not (old self).is_pending(number) and @place(number) is some(own) {
-    every other: Int {
-      if (old self).place(other) is some(place) { place < own }
-    }
-  }
-
+  claim @starts_now(number, plan) and @gains_expiries(old self, number, plan.expiries_at_once())
   claim @differs_only_at(old self, number)
 
   @last_turn += 1
@@ -83,12 +73,8 @@ pub fn Schedule.can_trigger(self, number: Int) -> Bool {
 pub fn Schedule.trigger(edit self, number: Int) {
   proved require @can_trigger(number)
 
-  claim (old self).countdown(number) is some(before)
-    and @countdown(number) is some(after)
-    and after.armed_at == before.armed_at
-    and after.plan == before.plan
-  claim @unreported(number) == (old self).unreported(number) + 1
-    and @differs_only_at(old self, number)
+  claim keeps_beat(@countdown(number), (old self).countdown(number))
+  claim @gains_expiries(old self, number, 1) and @differs_only_at(old self, number)
 
   @last_turn += 1
   countdown = @take_countdown(number) else panic("a timer that can be triggered is armed")
@@ -106,38 +92,17 @@ pub fn Schedule.disarm(edit self, number: Int) {
 // Takes the signal that was posted first, if any is pending. A tie goes to the lower turn, and
 // then to the lower number. A timer is disarmed when its last signal is taken.
 pub fn Schedule.take_signal(edit self) -> Delivery? {
-  claim if result is none {
-    identical(self, old self) and every number: Int { @unreported(number) == 0 }
-  }
-
+  claim if result is none { identical(self, old self) and @is_quiet_at(@now) }
   claim if result is some(signal) {
-    signal.report.overrun == min((old self).unreported(signal.number) - 1, max_overrun)
-      and @unreported(signal.number) == 0
-      and @differs_only_at(old self, signal.number)
-  }
-
-  claim if result is some(signal) {
-    (old self).countdown(signal.number) is some(before)
-      and signal.is_last == before.has_run_out(@now)
-      and signal.is_last != @is_armed(signal.number)
-      and signal.report.earliest_due == before.signal_at()
-      and signal.report.latest_due == before.latest_expiry(@now)
+    (old self).is_next_signal(signal.number, signal.report.overrun, signal.is_last, @now)
+      and (old self).due_times_at(signal.number, @now)
+        == (signal.report.earliest_due, signal.report.latest_due)
       and signal.report.earliest_due <= signal.report.latest_due <= @now
   }
 
-  // The timer's later expiries don't move.
-  claim if result is some(signal) and not signal.is_last {
-    (old self).countdown(signal.number) is some(before)
-      and @countdown(signal.number) is some(after)
-      and after.armed_at == before.armed_at
-      and after.plan == before.plan
-  }
-
-  // No signal that's pending was posted earlier.
   claim if result is some(signal) {
-    (old self).place(signal.number) is some(taken) and every number: Int {
-      if (old self).place(number) is some(other) { (taken, signal.number) <= (other, number) }
-    }
+    @has_given_signal(old self, signal.number, signal.is_last)
+      and @differs_only_at(old self, signal.number)
   }
 
   (signal_at, _, number) = (try @queue.first()).key
@@ -162,17 +127,7 @@ pub fn Schedule.is_pending(self, number: Int) -> Bool {
 // How much further time has to advance until a signal is pending, or none if no timer is armed.
 pub fn Schedule.time_to_signal(self) -> Duration? {
   claim (result is none) == every number: Int { not @is_armed(number) }
-
-  // A signal is pending after that long, and none is any sooner.
-  claim if result is some(delay) {
-    delay >= 0s and any number: Int { @unreported_at(number, @now + delay.micros()) > 0 }
-  }
-
-  claim if result is some(delay) {
-    every time in @now..@now + delay.micros() {
-      every number: Int { @unreported_at(number, time) == 0 }
-    }
-  }
+  claim if result is some(delay) { @is_time_to_signal(delay) }
 
   (signal_at, ..) = (try @queue.first()).key
   max(signal_at - @now, 0) * 1us
@@ -197,7 +152,8 @@ fn queue_key(number: Int, countdown: Countdown) -> (Int, Int, Int) {
   (countdown.signal_at(), countdown.turn(), number)
 }
 
-// The claims are written in these terms.
+// The claims are written in these terms, and so are a TimerSet's. Where a term compares two
+// schedules, it goes by the later one's time, since a TimerSet's call first reads the clock.
 
 pub spec fn Schedule.countdown(self, number: Int) -> Countdown? { @countdowns.get(number) }
 
@@ -209,12 +165,97 @@ pub spec fn Schedule.unreported_at(self, number: Int, time: Int) -> Int {
   if @countdown(number) is some(countdown) { countdown.unreported(time) } else { 0 }
 }
 
-// When a timer's signal was posted, and its turn in that instant, or none if it isn't pending.
-pub spec fn Schedule.place(self, number: Int) -> (Int, Int)? {
-  if @countdown(number) is some(countdown) and @is_pending(number) {
+// When a timer's signal was posted, and its turn in that instant, or none if it isn't pending by
+// `time`.
+pub spec fn Schedule.place_at(self, number: Int, time: Int) -> (Int, Int)? {
+  if @countdown(number) is some(countdown) and countdown.unreported(time) > 0 {
     (countdown.signal_at(), countdown.turn())
   } else {
     none
+  }
+}
+
+// When the earliest and the latest expiries of a timer's signal were due, or none if it isn't
+// pending by `time`.
+pub spec fn Schedule.due_times_at(self, number: Int, time: Int) -> (Int, Int)? {
+  if @countdown(number) is some(countdown) and countdown.unreported(time) > 0 {
+    (countdown.signal_at(), countdown.latest_expiry(time))
+  } else {
+    none
+  }
+}
+
+// No signal is pending by `time`.
+pub spec fn Schedule.is_quiet_at(self, time: Int) -> Bool {
+  every number: Int { @unreported_at(number, time) == 0 }
+}
+
+// A signal is pending after that long, and none is any sooner.
+pub spec fn Schedule.is_time_to_signal(self, delay: Duration) -> Bool {
+  due = @now + delay.micros()
+  delay >= 0s
+    and (any number: Int { @unreported_at(number, due) > 0 })
+    and every time in @now..due { @is_quiet_at(time) }
+}
+
+// Whether this is what a delivery at `time` has to give. It's the oldest signal, its overrun is its
+// timer's expiries minus one, up to the cap, and it's the last if no expiry is to come.
+pub spec fn Schedule.is_next_signal(
+  self,
+  number: Int,
+  overrun: Int,
+  is_last: Bool,
+  time: Int,
+) -> Bool {
+  own = @place_at(number, time) else return false
+  overrun == min(@unreported_at(number, time) - 1, max_overrun)
+    and @countdown(number)?.has_run_out(time) == is_last
+    and every other: Int {
+      if @place_at(other, time) is some(place) { (own, number) <= (place, other) }
+    }
+}
+
+// The timer has no expiry left to report. After its last signal it's disarmed, and after any other
+// it keeps its beat and has no turn.
+pub spec fn Schedule.has_given_signal(self, before: Schedule, number: Int, is_last: Bool) -> Bool {
+  @unreported(number) == 0
+    and if is_last {
+      @countdown(number) is none
+    } else {
+      keeps_beat(@countdown(number), before.countdown(number)) and @countdown(number)?.turn() == 0
+    }
+}
+
+pub spec fn Schedule.starts_now(self, number: Int, plan: Plan) -> Bool {
+  @countdown(number) is some(countdown) and countdown.starts_at(@now, plan)
+}
+
+// The timer has the expiries that it had, and `extra` more that are due now, and its signal's due
+// times cover them all.
+pub spec fn Schedule.gains_expiries(self, before: Schedule, number: Int, extra: Int) -> Bool {
+  had = before.due_times_at(number, @now)
+  @unreported(number) == before.unreported_at(number, @now) + extra
+    and @due_times_at(number, @now) == (if extra == 0 { had } else { (had?.0 else @now, @now) })
+    and @keeps_place_or_queues_last(before, number)
+}
+
+// A signal that was pending keeps its place. A new one is behind all that were, even those of the
+// same instant. If there's none, the clock will post it, and it takes no turn, so a tie goes by the
+// timers' numbers.
+spec fn Schedule.keeps_place_or_queues_last(self, before: Schedule, number: Int) -> Bool {
+  if before.place_at(number, @now) is some(kept) { return @place_at(number, @now) == kept }
+  own = @place_at(number, @now) else return @countdown(number)?.turn() == 0
+  every other: Int {
+    if before.place_at(other, @now) is some(place) { place < own }
+  }
+}
+
+// The timer is one expiry ahead of where it would have been, now and at every later time.
+pub spec fn Schedule.stays_one_ahead(self, before: Schedule, number: Int) -> Bool {
+  @countdown(number)?.counted_to == @now and every time: Int {
+    if time >= @now {
+      @unreported_at(number, time) == before.unreported_at(number, time) + 1
+    }
   }
 }
 
