@@ -2,8 +2,19 @@
 //
 // A timer that expires posts a signal into a pending queue. If it expires again before the signal
 // is delivered, that's counted as an overrun. Handlers run only when the program asks.
+//
+// After the types come the calls, in these groups:
+// - Making a set: `scope`
+// - Changing timers: `add`, `rearm`, `trigger`, `disarm` and `remove`
+// - Delivering signals: `deliver`, `wait` and `run`
+// - Asking: `time_to_signal`, `has`, `is_armed`, `is_pending` and `status`
+//
+// Each starts with what's proved of it, in terms that terms.stet defines. To read just the code,
+// run `stet doc timers.stet --code`.
 
 pub module
+
+part terms
 
 must only panic explicitly
 
@@ -89,6 +100,8 @@ pub unique type TimerSet {
       and @next_number >= old @next_number
   }
 
+// Making a set
+
 // Calls `body` with an empty set of timers, which lasts until it returns. Handlers use the
 // providers that surround this call.
 pub fn scope<R: Owned, E>(body: scope fn(edit TimerSet) -> R fails E) -> R fails E
@@ -98,6 +111,8 @@ pub fn scope<R: Owned, E>(body: scope fn(edit TimerSet) -> R fails E) -> R fails
     body(edit set)
   })
 }
+
+// Changing timers
 
 // Adds an armed timer, which expires after `first_delay`, and then at each whole interval. Without
 // a first delay, that's the interval. With one of 0s, its signal is now last in the pending queue.
@@ -196,6 +211,8 @@ pub fn TimerSet.remove(edit self, timer: TimerId) {
   _ = @handlers.swap_remove(timer.number)
 }
 
+// Delivering signals
+
 // Takes the oldest pending signal, runs its timer's handler and returns the signal. Returns none at
 // once if nothing is pending. If the handler fails, so does this, and the signal counts as
 // delivered.
@@ -217,6 +234,111 @@ pub fn TimerSet.deliver(edit self) -> ignorable Signal? fails error.Error uses C
   handler(signal, edit self)
   signal
 }
+
+// Sleeps until a signal is pending. Other tasks get a turn even if one already is, so that a loop
+// which has fallen behind can still be canceled.
+pub fn TimerSet.wait(edit self) -> WaitEnd uses Clock, Timer {
+  claim @has_read_clock(old self) and @keeps_timers(old self)
+  claim if result is :pending { @has_any_pending() }
+  claim (result is :none_armed) == @has_none_armed()
+
+  // It notices a cancel, even if a signal is already pending.
+  claim (result is :interrupted) == was_interrupted()
+  claim if result is :pending { Timer.sleep called }
+  claim before Timer.sleep(_) { not was_interrupted() }
+
+  // Every sleep has an end, and that's no later than the next signal.
+  claim before Timer.sleep(time) {
+    last TimerSet.time_to_signal returned some(due_in) and time <= due_in and time < forever
+  }
+
+  loop {
+    invariant @now() == (old self).now() or @has_read_clock(old self)
+
+    delay = @time_to_signal() else return :none_armed
+    if Timer.sleep(min(delay, longest_sleep)) is not :woke { return :interrupted }
+
+    // The clock decides, and not the sleep, since it may have stalled or gone back meanwhile.
+    if @time_to_signal() == 0s { return :pending }
+  }
+}
+
+// Delivers signals as they're posted, until no timer is armed, a handler fails, or the task is
+// canceled or reaches its deadline. It can be called again afterward.
+pub fn TimerSet.run(edit self) fails error.Error uses Clock, Timer {
+  claim if succeeds { @has_none_armed() or was_interrupted() }
+
+  // Each delivery has a wait of its own, so no handler starts without a check for a cancel.
+  claim before TimerSet.deliver(_) {
+    last TimerSet.wait returned :pending
+      and after TimerSet.deliver(_) returned _ { TimerSet.wait called }
+  } except [self]
+
+  while @wait() is :pending { @deliver() }
+}
+
+// Asking
+
+// How long a program that does its own waiting can sleep before it next calls `deliver`. It's 0s if
+// a signal is pending, and none if no timer is armed.
+pub fn TimerSet.time_to_signal(edit self) -> Duration? uses Clock {
+  claim @has_read_clock(old self) and @keeps_timers(old self)
+  claim (result is none) == @has_none_armed()
+  claim if result is some(delay) { @schedule.is_time_to_signal(delay) }
+
+  @read_clock()
+
+  // Each number in the schedule is a timer of this set.
+  prove every number: Int {
+    identical(@schedule.countdown(number), @countdown(TimerId { set_key: @key, number }))
+  }
+
+  @schedule.time_to_signal()
+}
+
+// Whether the timer was added to this set, and hasn't been removed.
+pub fn TimerSet.has(self, timer: TimerId) -> Bool {
+  claim result == (@handler(timer) is not none)
+
+  timer.set_key == @key and @handlers.has(timer.number)
+}
+
+// A timer that has used up its count is armed until its last signal is taken.
+pub fn TimerSet.is_armed(self, timer: TimerId) -> Bool {
+  claim result == (@countdown(timer) is not none)
+
+  @has(timer) and @schedule.is_armed(timer.number)
+}
+
+// Whether the timer has a signal that's waiting to be delivered.
+pub fn TimerSet.is_pending(edit self, timer: TimerId) -> Bool uses Clock {
+  claim @has_read_clock(old self) and @keeps_timers(old self)
+  claim result == (@unreported(timer) > 0)
+
+  @read_clock()
+  @has(timer) and @schedule.is_pending(timer.number)
+}
+
+// Returns none if the timer isn't armed, or isn't in the set.
+pub fn TimerSet.status(edit self, timer: TimerId) -> Status? uses Clock {
+  claim @has_read_clock(old self) and @keeps_timers(old self)
+  claim (result is not none) == @is_armed(timer)
+  claim if result is some(status) { @has_status(timer, status) }
+
+  @read_clock()
+  if not @has(timer) { return none }
+  countdown = try @schedule.get(timer.number)
+  Status {
+    interval: countdown.plan.interval * 1us,
+    time_to_expiry: countdown.time_to_expiry(@schedule.now).map(micros => micros * 1us),
+    expiries_to_come: countdown.expiries_to_come(@schedule.now),
+  }
+}
+
+// Helpers
+
+// A sleep of `forever` or more never ends, so a longer wait takes several sleeps.
+const longest_sleep = forever - 1s
 
 // All that `deliver` does before it runs the handler.
 internal fn TimerSet.take_signal(edit self) -> Signal? uses Clock {
@@ -246,193 +368,4 @@ internal fn TimerSet.take_signal(edit self) -> Signal? uses Clock {
   }
 }
 
-// A sleep of `forever` or more never ends, so a longer wait takes several sleeps.
-const longest_sleep = forever - 1s
-
-// Sleeps until a signal is pending. Other tasks get a turn even if one already is, so that a loop
-// which has fallen behind can still be canceled.
-pub fn TimerSet.wait(edit self) -> WaitEnd uses Clock, Timer {
-  claim @has_read_clock(old self) and @keeps_timers(old self)
-  claim if result is :pending {
-    any number: Int { @schedule.unreported(number) > 0 }
-  }
-
-  claim (result is :none_armed) == every timer: TimerId { not @is_armed(timer) }
-
-  // It notices a cancel, even if a signal is already pending.
-  claim (result is :interrupted) == was_interrupted()
-  claim if result is :pending { Timer.sleep called }
-  claim before Timer.sleep(_) { not was_interrupted() }
-
-  // Every sleep has an end, and that's no later than the next signal.
-  claim before Timer.sleep(time) {
-    last TimerSet.time_to_signal returned some(due_in) and time <= due_in and time < forever
-  }
-
-  loop {
-    invariant @now() == (old self).now() or @has_read_clock(old self)
-
-    delay = @time_to_signal() else return :none_armed
-    if Timer.sleep(min(delay, longest_sleep)) is not :woke { return :interrupted }
-
-    // The clock decides, and not the sleep, since it may have stalled or gone back meanwhile.
-    if @time_to_signal() == 0s { return :pending }
-  }
-}
-
-// Delivers signals as they're posted, until no timer is armed, a handler fails, or the task is
-// canceled or reaches its deadline. It can be called again afterward.
-pub fn TimerSet.run(edit self) fails error.Error uses Clock, Timer {
-  claim if succeeds {
-    (every timer: TimerId { not @is_armed(timer) }) or was_interrupted()
-  }
-
-  // Each delivery has a wait of its own, so no handler starts without a check for a cancel.
-  claim before TimerSet.deliver(_) {
-    last TimerSet.wait returned :pending
-      and after TimerSet.deliver(_) returned _ { TimerSet.wait called }
-  } except [self]
-
-  while @wait() is :pending { @deliver() }
-}
-
-// How long a program that does its own waiting can sleep before it next calls `deliver`. It's 0s if
-// a signal is pending, and none if no timer is armed.
-pub fn TimerSet.time_to_signal(edit self) -> Duration? uses Clock {
-  claim @has_read_clock(old self) and @keeps_timers(old self)
-  claim (result is none) == every timer: TimerId { not @is_armed(timer) }
-  claim if result is some(delay) { @schedule.is_time_to_signal(delay) }
-
-  @read_clock()
-
-  // Each number in the schedule is a timer of this set.
-  prove every number: Int {
-    identical(@schedule.countdown(number), @countdown(TimerId { set_key: @key, number }))
-  }
-
-  @schedule.time_to_signal()
-}
-
-// Whether the timer was added to this set, and hasn't been removed.
-pub fn TimerSet.has(self, timer: TimerId) -> Bool {
-  claim result == (@handler(timer) is not none)
-
-  timer.set_key == @key and @handlers.has(timer.number)
-}
-
-// A timer that has used up its count is armed until its last signal is taken.
-pub fn TimerSet.is_armed(self, timer: TimerId) -> Bool {
-  claim result == (@countdown(timer) is not none)
-
-  @has(timer) and @schedule.is_armed(timer.number)
-}
-
-pub fn TimerSet.is_pending(edit self, timer: TimerId) -> Bool uses Clock {
-  claim @has_read_clock(old self) and @keeps_timers(old self)
-  claim result == (@unreported(timer) > 0)
-
-  @read_clock()
-  @has(timer) and @schedule.is_pending(timer.number)
-}
-
-// Returns none if the timer isn't armed, or isn't in the set.
-pub fn TimerSet.status(edit self, timer: TimerId) -> Status? uses Clock {
-  claim @has_read_clock(old self) and @keeps_timers(old self)
-  claim (result is not none) == @is_armed(timer)
-  claim if result is some(status) and @countdown(timer) is some(countdown) {
-    so_far = countdown.plan.expiries_within(@now() - countdown.armed_at)
-    status.interval.micros() == countdown.plan.interval
-      and status.expiries_to_come == countdown.plan.count.map(count => count - so_far)
-      and match status.time_to_expiry {
-        some(delay) => countdown.next_expires_at(@now(), @now() + delay.micros())
-        none => status.expiries_to_come == 0
-      }
-  }
-
-  @read_clock()
-  if not @has(timer) { return none }
-  countdown = try @schedule.get(timer.number)
-  Status {
-    interval: countdown.plan.interval * 1us,
-    time_to_expiry: countdown.time_to_expiry(@schedule.now).map(micros => micros * 1us),
-    expiries_to_come: countdown.expiries_to_come(@schedule.now),
-  }
-}
-
 fn TimerSet.read_clock(edit self) { @schedule.advance(Clock.monotonic() - @started_at) }
-
-// The claims are written in these terms. Times are in microseconds from when the set was made.
-
-// The set's time, which is the latest that it has read from the clock.
-internal spec fn TimerSet.now(self) -> Int { @schedule.now }
-
-// The time is now a new reading of the monotonic clock, unless that's behind an earlier one.
-internal spec fn TimerSet.has_read_clock(self, before: TimerSet) -> Bool {
-  any Clock.monotonic() returned reading { @now() == before.time_after(reading) }
-}
-
-internal spec fn TimerSet.time_after(self, reading: MonotonicTime) -> Int {
-  max(@now(), @time_of(reading))
-}
-
-internal spec fn TimerSet.time_of(self, reading: MonotonicTime) -> Int {
-  (reading - @started_at).micros()
-}
-
-// Whether `add` has returned this id, even if the timer has since been removed.
-internal spec fn TimerSet.has_issued(self, timer: TimerId) -> Bool {
-  timer.set_key == @key and timer.number < @next_number
-}
-
-internal spec fn TimerSet.countdown(self, timer: TimerId) -> Countdown? {
-  if timer.set_key == @key { @schedule.countdown(timer.number) } else { none }
-}
-
-spec fn TimerSet.handler(self, timer: TimerId) -> Handler? {
-  if timer.set_key == @key { @handlers.get(timer.number) } else { none }
-}
-
-// A timer's expiries since its last delivery.
-internal spec fn TimerSet.unreported(self, timer: TimerId) -> Int {
-  if timer.set_key == @key { @schedule.unreported(timer.number) } else { 0 }
-}
-
-// Where a timer's signal is in the queue, or none if it isn't pending.
-internal spec fn TimerSet.place(self, timer: TimerId) -> (Int, Int)? {
-  if timer.set_key == @key { @schedule.place_at(timer.number, @now()) } else { none }
-}
-
-// Whether this is what a delivery at `time` has to give, which is none only if no timer has
-// expired.
-spec fn TimerSet.is_next_signal(self, next: Signal?, time: Int) -> Bool {
-  signal = next else return @schedule.is_quiet_at(time)
-  signal.timer.set_key == @key
-    and @schedule.is_next_signal(signal.timer.number, signal.overrun, signal.is_last, time)
-    and @schedule.due_times_at(signal.timer.number, time)
-      == (@time_of(signal.earliest_due), @time_of(signal.latest_due))
-}
-
-internal spec fn plan_of(interval: Interval, first_delay: FirstDelay?, count: Count?) -> Plan {
-  Plan { interval: interval.micros(), first_delay: (first_delay else interval).micros(), count }
-}
-
-spec fn TimerSet.keeps_handler(self, before: TimerSet, timer: TimerId) -> Bool {
-  identical(@handler(timer), before.handler(timer))
-}
-
-spec fn TimerSet.keeps_timer(self, before: TimerSet, timer: TimerId) -> Bool {
-  identical(@countdown(timer), before.countdown(timer)) and @keeps_handler(before, timer)
-}
-
-spec fn TimerSet.keeps_timers(self, before: TimerSet) -> Bool {
-  every timer: TimerId { @keeps_timer(before, timer) }
-}
-
-spec fn TimerSet.differs_only_at(self, before: TimerSet, timer: TimerId) -> Bool {
-  every other: TimerId { other == timer or @keeps_timer(before, other) }
-}
-
-// One of the call's sleeps was cut short.
-spec fn was_interrupted() -> Bool {
-  any Timer.sleep(_) returned end { end is not :woke }
-}
