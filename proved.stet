@@ -2,6 +2,9 @@
 //
 // A delivery is a `take_signal`, followed by whatever steps its handler takes. So a list of steps
 // covers handlers that change timers, deliver or fail. The clock may give any reading at any step.
+//
+// Each law is a `pub` function. Its comment and its claims say what holds, and its body takes the
+// steps and watches.
 import ./timers { Count, FirstDelay, Handler, Interval, Signal, TimerId, TimerSet, max_overrun }
 import ./src/countdown { Countdown, Plan }
 
@@ -105,13 +108,9 @@ spec fn has_no_progress(start: TimerSet) -> Bool {
   every Clock.monotonic() returned reading { start.time_after(reading) == start.now() }
 }
 
-// The ticks that a timer reports, with those still pending, are those that have come due since it
-// was armed, whatever the clock and the other timers do. Only a signal that's at the cap leaves any
-// out, so there this gives none.
-//
-// The result leaves out one tick for each trigger of a timer with no count. So a trigger adds
-// exactly that, and never moves the beat.
-pub fn count_ticks(
+// No tick is lost or reported twice. A timer's signals, with the one that's pending, account for
+// exactly its regular expiries and its triggers, unless one was at the cap.
+pub fn tally_timer(
   edit set: TimerSet,
   timer: TimerId,
   interval: Interval,
@@ -119,51 +118,21 @@ pub fn count_ticks(
   count: Count?,
   steps: [Step],
   take handler: Handler,
-) -> Int? {
+) -> Tally {
   require set.has(timer)
 
   spec plan = timers.plan_of(interval, first_delay, count)
 
-  claim if result is some(ticks) {
-    any Clock.monotonic() returned start {
-      ticks + set.unreported(timer) == plan.expiries_within(set.now() - (old set).time_after(start))
-    }
-  }
-
-  set.disarm(timer)
-  set.rearm(timer, interval, first_delay, count)
-  spec armed_at = set.now()
-  var ticks = 0
-  for step in steps {
-    // So `add` can't restart this timer. Without this, the proof needs a long search.
-    invariant set.has_issued(timer)
-
-    invariant match set.countdown(timer) {
-      some(countdown) => countdown.armed_at == armed_at and countdown.plan == plan
-      none => ticks == count
+  claim result.has_reached_cap
+    or any Clock.monotonic() returned start {
+      result.ticks + set.unreported(timer)
+        == expiries_due(plan, set.now() - (old set).time_after(start), result.triggers)
     }
 
-    invariant ticks + set.unreported(timer) == plan.expiries_within(set.now() - armed_at)
-
-    if step is :rearm(changed, ..) | :disarm(changed) | :remove(changed) and changed == timer {
-      break
-    }
-
-    if step == :trigger(timer) and count is none { ticks -= 1 }
-    if apply(edit set, step, handler) is some(signal) and signal.timer == timer {
-      if signal.overrun == max_overrun { return none }
-      ticks += signal.overrun + 1
-    }
-  }
-
-  ticks
+  arm_and_tally(edit set, timer, interval, first_delay, count, steps, handler)
 }
 
-pub data Tally { ticks: Int = 0, has_reached_cap: Bool = false, has_heard_last: Bool = false }
-
-// A timer with a count never expires more often than that, however often it's triggered. Left
-// alone, it's armed until its last signal, and by then its signals account for the whole count,
-// unless one was at the cap.
+// A timer with a count gives that many ticks and then stops, however often it's triggered.
 pub fn tally_counted_timer(
   edit set: TimerSet,
   timer: TimerId,
@@ -175,32 +144,60 @@ pub fn tally_counted_timer(
 ) -> Tally {
   require set.has(timer)
 
+  // It never gives more.
   claim result.ticks + set.unreported(timer) <= count
+
+  // It's armed until its last signal.
   claim set.is_armed(timer) != result.has_heard_last
+
+  // The last signal is the one that completes the count, unless one was at the cap.
   claim result.has_reached_cap or result.has_heard_last == (result.ticks == count)
 
+  arm_and_tally(edit set, timer, interval, first_delay, count, steps, handler)
+}
+
+// What was seen of one timer.
+pub data Tally {
+  // Each of its signals adds one, plus its overrun.
+  ticks: Int = 0,
+  // The calls of `trigger` on it, whatever they returned.
+  triggers: Int = 0,
+  has_reached_cap: Bool = false,
+  has_heard_last: Bool = false,
+}
+
+// Arms a timer afresh, and tallies it until a step would rearm, disarm or remove it.
+fn arm_and_tally(
+  edit set: TimerSet,
+  timer: TimerId,
+  interval: Interval,
+  first_delay: FirstDelay?,
+  count: Count?,
+  steps: [Step],
+  take handler: Handler,
+) -> Tally {
+  require set.has(timer)
+
   spec plan = timers.plan_of(interval, first_delay, count)
+
+  claim any Clock.monotonic() returned start {
+    result.is_right(set, timer, plan, (old set).time_after(start))
+  }
+
   set.disarm(timer)
   set.rearm(timer, interval, first_delay, count)
   spec armed_at = set.now()
   var tally = Tally {}
   for step in steps {
-    spec expired = plan.expiries_within(set.now() - armed_at)
-
+    // So `add` can't restart this timer. Without this, the proof needs a long search.
     invariant set.has_issued(timer)
-    invariant match set.countdown(timer) {
-      some(countdown) =>
-        not tally.has_heard_last and countdown.armed_at == armed_at and countdown.plan == plan
-      none => tally.has_heard_last and expired == count
-    }
-
-    invariant tally.ticks + set.unreported(timer) <= expired
-    invariant tally.has_reached_cap or tally.ticks + set.unreported(timer) == expired
+    invariant tally.is_right(set, timer, plan, armed_at)
 
     if step is :rearm(changed, ..) | :disarm(changed) | :remove(changed) and changed == timer {
       break
     }
 
+    if step == :trigger(timer) { tally.triggers += 1 }
     if apply(edit set, step, handler) is some(signal) and signal.timer == timer {
       tally.ticks += signal.overrun + 1
       tally.has_heard_last = signal.is_last
@@ -209,6 +206,24 @@ pub fn tally_counted_timer(
   }
 
   tally
+}
+
+// Whether this agrees with the set, about a timer that has been left to its plan since `armed_at`.
+spec fn Tally.is_right(self, set: TimerSet, timer: TimerId, plan: Plan, armed_at: Int) -> Bool {
+  due = expiries_due(plan, set.now() - armed_at, @triggers)
+  accounted_for = @ticks + set.unreported(timer)
+  accounted_for <= due
+    and (@has_reached_cap or accounted_for == due)
+    and match set.countdown(timer) {
+      some(countdown) =>
+        not @has_heard_last and countdown.armed_at == armed_at and countdown.plan == plan
+      none => @has_heard_last and due == plan.count
+    }
+}
+
+// Each trigger adds one to the regular expiries. A timer with a count refuses them all.
+spec fn expiries_due(plan: Plan, elapsed: Int, triggers: Int) -> Int {
+  plan.expiries_within(elapsed) + if plan.count is none { triggers } else { 0 }
 }
 
 // However a timer is rearmed, it never gives `time` as a due time, unless that's the time of one of
