@@ -63,20 +63,16 @@ pub fn is_heard_after_removing(
   false
 }
 
-// Until the clock passes the set's time, a timer gives one signal at most, and
-// only if that was already pending. Arming and disarming make no difference, except that each first
-// delay of zero may give one more. So may each trigger.
+// A clock that makes no progress never makes a timer expire, so each signal has some other cause.
 pub fn count_signals_without_progress(
   edit set: TimerSet,
   timer: TimerId,
   steps: [Step],
   take handler: Handler,
 ) -> Int {
-  claim if has_no_progress(old set) {
-    result <= min((old set).unreported(timer), 1) + count_calls_that_expire(steps, timer)
-  }
+  claim if has_no_progress(old set) { result <= other_causes(old set, timer, steps) }
 
-  var count = 0
+  var heard = 0
   for at, step in steps {
     invariant every reading: MonotonicTime {
       set.time_after(reading) == max(set.now(), (old set).time_after(reading))
@@ -84,24 +80,26 @@ pub fn count_signals_without_progress(
 
     invariant if has_no_progress(old set) {
       set.now() == (old set).now()
-        and count + min(set.unreported(timer), 1)
-          <= min((old set).unreported(timer), 1) + count_calls_that_expire(steps[..at], timer)
+        and heard + pending_signals(set, timer) <= other_causes(old set, timer, steps[..at])
     }
 
-    if apply(edit set, step, handler)?.timer == timer { count += 1 }
+    if apply(edit set, step, handler)?.timer == timer { heard += 1 }
   }
 
-  count
+  heard
 }
 
-// Any `add` is counted, since it may be the one that makes this timer.
-spec fn count_calls_that_expire(steps: [Step], timer: TimerId) -> Int {
-  steps.count(
+// What can give a timer a signal without the clock: the one that's already pending, each first
+// delay of zero and each trigger. An `add` counts since it may be the one that makes this timer.
+spec fn other_causes(start: TimerSet, timer: TimerId, steps: [Step]) -> Int {
+  pending_signals(start, timer) + steps.count(
     step => step is :add(_, 0s, _)
       or (step is :rearm(armed, _, 0s, _) and armed == timer)
       or step == :trigger(timer)
   )
 }
+
+spec fn pending_signals(set: TimerSet, timer: TimerId) -> Int { min(set.unreported(timer), 1) }
 
 // No reading so far has been later than the set's time at the start.
 spec fn has_no_progress(start: TimerSet) -> Bool {
@@ -226,9 +224,8 @@ spec fn expiries_due(plan: Plan, elapsed: Int, triggers: Int) -> Int {
   plan.expiries_within(elapsed) + if plan.count is none { triggers } else { 0 }
 }
 
-// However a timer is rearmed, it never gives `time` as a due time, unless that's the time of one of
-// its armings, plus that one's first delay, plus whole intervals, or the time of one of its
-// triggers.
+// A timer never drifts, however it's rearmed. Any `time` that it gives as a due time is on the beat
+// of one of its armings, or is the time of one of its triggers.
 pub fn is_reported_off_beat(
   edit set: TimerSet,
   timer: TimerId,
@@ -285,14 +282,14 @@ proof fn stays_off_beat(countdown: Countdown, now: Int, time: Int) {
   }
 }
 
+// The time is that of the arming, plus its first delay, plus whole intervals.
 spec fn is_on_beat(time: Int, armed_at: Int, plan: Plan) -> Bool {
   since_first = time - armed_at - plan.first_delay
   since_first >= 0 and since_first % plan.interval == 0
 }
 
-// No timer can starve another. While one's signal waits in the queue, another is heard from once at
-// most, however fast it is and however often it's triggered or rearmed, with any first delay. And
-// that's only if it was already pending, so nor can an endless run of new timers get ahead.
+// No timer can starve another. Only a signal that's already pending can go ahead of one that's
+// waiting, however the timers are added, rearmed or triggered meanwhile.
 pub fn count_signals_ahead(
   edit set: TimerSet,
   waiting: TimerId,
@@ -302,25 +299,25 @@ pub fn count_signals_ahead(
 ) -> Int {
   proved require set.unreported(waiting) > 0
 
-  claim result <= min((old set).unreported(other), 1)
+  claim result <= pending_signals(old set, other)
 
   spec posted = set.place(waiting) else (0, 0)
-  spec allowed = min(set.unreported(other), 1)
-  var count = 0
+  spec allowed = pending_signals(set, other)
+  var heard = 0
   for step in steps {
     invariant set.place(waiting) == posted and posted.0 <= set.now()
-    invariant count == 0 or (count == 1 and allowed == 1 and other != waiting)
-    invariant if count == allowed and set.countdown(other) is some(countdown) {
+    invariant heard == 0 or (heard == 1 and allowed == 1 and other != waiting)
+    invariant if heard == allowed and set.countdown(other) is some(countdown) {
       (countdown.signal_at(), countdown.turn()) > posted
     }
 
     if step is :disarm(changed) | :remove(changed) and changed == waiting { break }
     signal = apply(edit set, step, handler) else continue
     if signal.timer == waiting { break }
-    if signal.timer == other { count += 1 }
+    if signal.timer == other { heard += 1 }
   }
 
-  count
+  heard
 }
 
 // A call that would panic, since the set doesn't have its timer, is skipped.
