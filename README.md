@@ -1,8 +1,12 @@
 # timers
 
-Repeating timers for programs that poll sensors or redraw gauges. A timer that expires posts a signal into a pending queue, and its handler runs when your program takes the signal. If the timer expires again first, no second signal is queued. The extra expiries are reported once, as the signal's `overrun`, which stops at 2,147,483,647 (`max_overrun`).
+This Stet package gives a program repeating timers that report how many ticks it missed while it was busy. It suits work such as polling a sensor or redrawing a gauge. A timer can start after a delay of its own, stop after a count of expiries, or be triggered to expire once more right now, as for a Refresh button.
 
-Add it with `stet add PATH/TO/timers acme/timers`, and below its entry in package.stet, write `may use Clock, Timer, tasks`.
+Timers live in a *set*. When one expires, it posts a *signal* into the set's pending queue, and its *handler* runs when your program takes that signal. If the timer expires again first, no second signal is queued. The extra expiries are reported once, as the signal's *overrun*.
+
+## Getting started
+
+In your program's folder, run `stet add PATH/TO/timers acme/timers`. Below the entry that this adds to package.stet, write `may use Clock, Timer, tasks`. Then put this in src/main.stet, and run it with `stet run`.
 
 ```stet
 import acme/timers
@@ -22,7 +26,15 @@ fn main() {
 }
 ```
 
-A timer can have a first delay, and a count of expiries. Its signals say when they were due.
+Each poll takes longer than the interval, so the later ones hear what they missed. On a machine that isn't busy, it prints:
+
+```text
+polling, after missing 0
+polling, after missing 1
+polling, after missing 2
+```
+
+The next example gives a timer a first delay and a count, and reads when each signal was due.
 
 ```stet
 import acme/timers
@@ -41,14 +53,16 @@ fn main() {
 }
 ```
 
-demo/main.stet is a longer example, whose handlers share state.
+For a longer example, whose handlers share state, run `stet run demo/main.stet` in this folder.
+
+## The calls
 
 | Call | What it does |
 |-|-|
 | `timers.scope(set => …)` | Makes a `TimerSet` that lasts for the call. Handlers use the providers that surround it. |
 | `set.add(interval, handler, first_delay: …, count: …)` | Adds an armed timer, and returns its `TimerId`. Without a first delay, that's the interval. Without a count, it repeats forever. |
-| `set.rearm(timer, interval, first_delay: …, count: …)` | Restarts a timer from now, armed or not, and replaces all three settings. A pending signal stays, with its overruns, its due times and its place in the queue. Later expiries add to it, and those that it already holds don't use up the new count. |
-| `set.trigger(timer)` | Makes a timer expire once more, now, and keeps its beat. It returns false, and does nothing, if the timer isn't armed, isn't in the set or has a count. |
+| `set.rearm(timer, interval, first_delay: …, count: …)` | Restarts a timer from now, armed or not, and replaces all three settings. |
+| `set.trigger(timer)` | Makes a timer expire once more, now. It returns false, and does nothing, if the timer isn't armed, isn't in the set or has a count. |
 | `set.disarm(timer)` | Stops a timer, and withdraws its pending signal. |
 | `set.remove(timer)` | Disarms a timer for good, and frees its handler. |
 | `set.deliver()` | Runs the handler of the oldest pending signal, and returns the signal, or none if there isn't one. |
@@ -61,20 +75,49 @@ demo/main.stet is a longer example, whose handlers share state.
 | A signal's field | What it says |
 |-|-|
 | `timer` | Whose signal it is. |
-| `overrun` | How many expiries it stands for, minus one, up to the cap. |
+| `overrun` | How many expiries it stands for, minus one. It stops at a cap of 2,147,483,647, which is `timers.max_overrun`. |
 | `earliest_due`, `latest_due` | When the first and the last of those were due, by `Clock.monotonic`. They cover expiries from before a rearm, and those beyond the cap. |
-| `is_last` | That the timer had no expiry to come when the signal was taken. So a rearm can make a pending signal no longer the last. |
+| `is_last` | That the timer had no expiry to come when the signal was taken. |
 
-- Time comes from `Clock.monotonic`, so setting the date doesn't affect a timer.
-- If that clock goes back, the set's time stands still until the clock passes the latest time that the set has read. Every timer is late by that much, even one that's added or rearmed meanwhile: after a jump back of a minute, a new timer of 100ms first expires in 60.1s. A signal that was pending stays pending, and a time that the clock showed only between two readings doesn't count.
-- With a first delay of `0s`, or a trigger that returns true, the timer has expired when the call returns, whatever the clock does. Its signal goes behind all that are pending, unless it already has one, which gains an overrun.
-- A triggered expiry is an extra one, due at the set's time. The regular expiries all come when they would have, so triggers don't undo staggering. A timer with a count refuses a trigger, since it never expires more often than that count.
-- Missed expiries use up a count too, so if you fall behind, a handler runs fewer times than that. A timer that has run out is armed until its last signal is taken. Then it stays in the set, until you rearm or remove it.
-- An interval has to be above zero, a first delay zero or more, and a count one or more, and `rearm`, `disarm` and `remove` need a timer that the set has. Anything else panics, so check outside input with `timers.Interval.of`, `FirstDelay.of`, `Count.of` or `set.has`. Deal with a refusal first, as in `count: timers.Count.of(n) else fail …`, since passing none is the same as leaving the argument out.
-- A handler may do I/O and wait. It may fail with an `error.Error`, as in `io.read(path) catch e { fail e.error() }`. That passes out of `deliver` or `run`, and you can call them again.
-- `wait` sleeps for the time that's left, and then reads the clock again. So a jump of 2 hours doesn't wake a wait for an hourly timer, and while the clock is stalled or behind, it wakes over and over.
-- One task owns a set. Its loop and its handlers can change timers at any time, and other tasks have to send it a message. The next section has a loop for that.
-- Adding a timer, triggering one or delivering a signal takes about a microsecond with a million timers, however many ticks were missed.
+## How timers behave
+
+### The clock
+
+A set reads `Clock.monotonic`, so setting the date doesn't affect a timer. *The set's time* is the latest time that it has read there, and that's what "now" means in every call. A time that the clock showed only between two readings doesn't count.
+
+If the clock goes back, the set's time stands still until the clock has passed it again. A signal that was pending stays pending. Every timer is late by the time that was lost, even one that's added or rearmed meanwhile. So after a jump back of a minute, a new timer of 100ms first expires in 60.1s.
+
+`wait` sleeps for the time that's left, and then reads the clock again. So a jump of 2 hours doesn't wake a wait for an hourly timer, and while the clock is stalled or behind, it wakes over and over.
+
+### Counts
+
+Missed expiries use up a count too, so if you fall behind, a handler runs fewer times than that. A timer that has run out is armed until its last signal is taken. Then it stays in the set, until you rearm or remove it.
+
+### Triggers, and a first delay of zero
+
+With a trigger that returns true, or a first delay of `0s`, the timer has expired when the call returns, whatever the clock does. Its signal goes behind all that are pending. If it already has one, that keeps its place and gains an overrun.
+
+A triggered expiry is an extra one, due at the set's time. The regular expiries all come when they would have, so triggers don't undo staggering. A timer with a count refuses a trigger, since it never expires more often than that count.
+
+### Rearming
+
+A pending signal survives a rearm, with its overruns, its due times and its place in the queue. Later expiries add to it, so it may no longer be the last. Those that it already holds don't use up the new count.
+
+### Handlers
+
+A handler may do I/O and wait. It may fail with an `error.Error`, as in `io.read(path) catch e { fail e.error() }`. That passes out of `deliver` or `run`, and you can call them again.
+
+One task owns a set. Its loop and its handlers can change timers at any time, and other tasks have to send it a message. The next section has a loop for that.
+
+### Bad input
+
+An interval has to be above zero, a first delay zero or more, and a count one or more. `rearm`, `disarm` and `remove` need a timer that the set has. Anything else panics.
+
+So check outside input with `timers.Interval.of`, `FirstDelay.of`, `Count.of` or `set.has`. Deal with a refusal first, as in `count: timers.Count.of(n) else fail …`, since passing none is the same as leaving the argument out.
+
+### Speed
+
+Measured with a million timers, a call took 0.3us to 0.6us when the timers were used in order. A trigger or a delivery in scattered order took up to 1.9us. It makes no difference how many ticks were missed.
 
 ## Changing timers from other tasks
 
@@ -176,47 +219,27 @@ Simulated time has two limits, and either can fail the test of a sound loop:
 
 ## What's proved
 
-These are proved of a `TimerSet`'s own calls (timers.stet), and of any sequence of them (proved.stet), for any timers and any readings of the clock.
+These promises are proved for any timers, any sequence of calls and any readings of the clock.
 
-Expiries:
-- The set's time is the latest time that it has read from `Clock.monotonic`. Nothing expires until the clock passes that, except by a trigger or a first delay of zero.
-- A timer expires after its first delay and then at whole intervals, by the set's time, however late its signals are taken. With a first delay of zero, it expires during the call.
-- `trigger` returns true exactly for an armed timer of the set that has no count. It then adds one expiry, due at the set's time, and moves no regular expiry. When it returns false, it changes nothing.
-- Once a timer is armed with a count, it never expires more often than that, even if you try to trigger it. Unless you rearm, disarm or remove it, it's armed until its last signal is taken. By then its signals account for exactly that count, unless one was at the cap. Expiries that were still pending from before a rearm come on top of the count.
+1. **No tick is lost or reported twice.** A timer has at most one pending signal. Its overrun is the expiries since the timer's last delivery or disarming, minus one, up to the cap.
+2. **A timer is never early and never drifts.** By the set's time, it expires after its first delay and then at whole intervals, however late you take its signals. A trigger adds one expiry and moves no other.
+3. **A clock that stalls or runs backward never makes a timer expire.**
+4. **A disarmed timer is silent** until you rearm it, even if its signal was pending. A removed one never comes back.
+5. **A count is exact.** A timer never expires more often than the count that it was armed with. If you leave it alone, its signals account for all of that count, unless one was at the cap.
+6. **No timer starves another.** Signals come in the order that they were posted, however often you trigger or rearm.
+7. **`run` doesn't give up early or miss a cancel.** Unless it fails, it returns only when no timer is armed or a sleep was cut short, and it checks for that before each delivery.
 
-Signals:
-- A timer has at most one pending signal, and has one exactly when it has expired since its last delivery or disarming.
-- A signal's overrun is those expiries minus one, up to the cap, and taking the signal resets them. Rearming keeps them.
-- A signal's due times are those of its earliest and latest expiries, even across a rearm or beyond the cap. Each is either the time of a trigger, or the time of an arming plus its first delay plus whole intervals. No due time is later than the set's time.
-- A signal is the last exactly when no expiry is to come.
-- Disarming withdraws the signal, and the timer gives no other until it's rearmed. A removed timer never comes back.
+It's also proved that a signal's due times and `is_last` are as the tables above say, and so are the answers of `trigger`, `status`, `time_to_signal` and `wait`. Changing one timer, or taking its signal, changes no other, and a timer keeps the handler that it was added with. `wait` never asks to sleep for longer than the time to the next signal. In the message loop, no message makes `rearm` or `disarm` panic. For the exact words, run `stet prove --list-claims` in this folder, or read timers.stet and proved.stet.
 
-The queue:
-- `deliver` takes the oldest pending signal, and returns none only if there isn't one.
-- A signal that's posted by a trigger or a first delay of zero goes behind all that are pending. One that's already pending keeps its place when its timer is triggered or rearmed.
-- No timer starves another. Once a signal is pending, only the timers that were pending too can go before it, and each just once, however often they're triggered or rearmed.
-- Adding, rearming, triggering, disarming or removing a timer, or taking its signal, changes no other timer. Every armed timer has a handler, and keeps the one that it was added with.
+The proofs are about calls that return or fail, so they don't say that `wait` ever returns. Nor do they look inside a handler, though they cover each call that it makes on the set. The rules under "Bad input" are checked on every call, as the program runs.
 
-Asking and waiting:
-- `status` answers exactly for the armed timers, with the interval, the time to the next expiry and what's left of the count.
-- `time_to_signal` is exactly how far the clock has to get beyond the set's time for a signal to be pending.
-- `wait` returns `:pending` only if a signal is pending, `:none_armed` exactly when no timer is armed, and `:interrupted` exactly when a sleep was cut short.
-- `wait` sleeps before it returns `:pending`, if only for 0s, and stops at the first sleep that's cut short. Each of its sleeps has an end, and is no longer than `time_to_signal`.
-- `run` waits before each delivery, and delivers only if that wait returned `:pending`. Unless it fails, it returns only when no timer is armed or a sleep was cut short.
+## What's only tested
 
-One thing is proved of the message loop (demo/messages.stet): it only rearms or disarms a timer that the set has, so no message makes those calls panic.
+- `deliver` runs the signal's own handler, once, passes on its failure, and makes no other change to the timers. No other call runs a handler, except through `deliver`.
+- `wait` doesn't spin, returns as soon as it wakes to a pending signal, and gives other tasks a turn.
+- `run` delivers after every wait that finds a signal, passes on a failure, and does nothing else.
+- `scope` starts a set empty and from the present, and no two sets share an id.
+- The message loop returns when it should, sleeps when it's idle, carries out messages in order, and lets none cut a handler short.
+- The fake clock, the limits of simulated time and the four examples work as described above.
 
-The proofs are about calls that return or fail, so they don't say that `wait` ever returns. Nor do they look inside a handler, though they cover each call that it makes on the set.
-
-**Checked at run time, on every call:** that an interval is above zero, a first delay isn't negative and a count is one or more, and that `rearm`, `disarm` and `remove` are given a timer that the set has.
-
-**Only tested:**
-- That `deliver` runs the signal's own handler, once, passes on its failure, and makes no other change to the timers.
-- That a handler runs only on delivery, and not during a trigger or an arming with a first delay of zero.
-- That `wait` sleeps for the time that's left and doesn't spin, that it returns as soon as it wakes to a pending signal, and that its sleep gives other tasks a turn.
-- That `run` delivers after every such wait, passes on a failure, and does nothing else.
-- That `scope` starts a set empty and from the present, and that no two sets share an id.
-- All else about the message loop: when it returns, that it sleeps when it's idle, that it carries out messages in order, and that none cuts a handler short. That includes drawn runs, in varied orders of tasks.
-- The fake clock, the limits of simulated time, and the four examples above.
-
-A `TimerSet` is also compared with a model that counts every tick, over drawn histories in which the clock jumps both ways, timers have first delays and counts, and handlers add, rearm, trigger, disarm, remove, wait, deliver and fail.
+The tests also compare a set with a slow model that counts every tick, over drawn histories in which the clock jumps both ways and handlers change timers, wait, deliver and fail. To run them all, use `stet test --scripts`. AGENTS.md says where each kind of test is.
